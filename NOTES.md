@@ -1,0 +1,27 @@
+# Notes
+
+## Open questions
+SPEC.md is a brief, so these were decided here. The owner may want them otherwise.
+1. **How far can the logger's clock drift?** No range is safe without a limit, so each store has a
+   tolerance, which is 1% unless the owner sets another. A fix that needs more drift than that is
+   set aside too, though SPEC.md only asks this for one that makes time run backward.
+2. **Which of two conflicting fixes is wrong?** The one that arrived later is set aside, and its
+   reason names the other. If the earlier one was the bad one, withdraw it.
+3. **Is a dive far from its fix still timed?** Yes, if its power-on has a fix in use. Its margin
+   grows with the distance.
+4. **Is a dive with a fix on only one side bounded?** No. It's unplaced, and its one limit is shown.
+5. **What is a dive?** A run of readings at 0.5 m or deeper. A shallower reading ends it, and so
+   does a power loss or a silence of more than five minutes.
+6. **Can a wrong reading be withdrawn?** No. So a wildly large tick, once sealed, makes its power-on
+   look that long for good, and fixes on both sides of it can't be used together.
+
+## Rules that must always hold
+1. A reading that I've stored is never changed or lost, whatever I do with fixes.
+2. My readings and dives stay in the logger's order, and their times never run backward.
+3. A fix that would make time run backward is kept but set aside, and I'm told why. Withdrawing a
+   fix gives the times that I'd have had without it.
+4. A power-on with no fix is never given an exact time.
+5. If my fixes are right and the clock is within its tolerance, the true time is inside every range
+   that I'm shown, and a search by date never misses a dive that happened on that date.
+6. A crash or a power cut leaves all of a command's change or none of it, and a damaged file is
+   reported and never read as data.
