@@ -1,0 +1,42 @@
+// Clock fixes, and the rule for whether two of them can both be right.
+import bytes { Bytes }
+import time
+import ./odometer { Odometer, Ticks }
+import ./rates { Rate }
+import ./stamps { Stamp }
+
+// Milliseconds since 1970, in the years 0 to 9999.
+pub type FixTime = Int where time.min_millis <= it <= time.max_millis
+
+// The logger learned that it was `time` at `stamp`.
+pub data Fix { stamp: Stamp, time: FixTime }
+
+pub Fix is Bytes
+
+// A fix is trusted to within a second either way, since it lands somewhere inside a tick and may be
+// cut to a whole second. So the time between two fixes can be out by this many milliseconds.
+pub const slack = 2000
+
+pub type Conflict =
+  | same_tick        // They give one tick two times.
+  | backward         // The later stamp has the earlier time.
+  | too_soon(Ticks)  // These ticks, which lie between them, don't fit in the time between them.
+  | too_late(Ticks)  // They're in one power-on, and these ticks can't fill the time between them.
+
+pub fn conflict(earlier: Fix, later: Fix, odometer: Odometer, rate: Rate) -> Conflict? {
+  require not later.stamp.is_before(earlier.stamp)
+
+  if earlier.stamp == later.stamp { return :same_tick }
+
+  elapsed = later.time - earlier.time
+  if elapsed < 0 { return :backward }
+
+  ticks = odometer.ticks_between(earlier.stamp, later.stamp)
+  if elapsed < rate.shortest(ticks) - slack { return :too_soon(ticks) }
+
+  // Between power-ons, the logger may have been dead for any time.
+  is_one_power_on = earlier.stamp.power_on == later.stamp.power_on
+  if is_one_power_on and elapsed > rate.longest(ticks) + slack { return :too_late(ticks) }
+
+  none
+}
