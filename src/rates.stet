@@ -13,28 +13,38 @@ pub Rate is Bytes
 
 pub type Elapsed = Int where 0 <= it <= 3_000_000_000_000_000_000
 
-// The time that these ticks take if the clock doesn't drift.
-pub fn Rate.nominal(self, ticks: Ticks) -> Elapsed { @scale(ticks, 1_000_000, :floor) }
+// How much longer a tick takes than it should, in parts per million. A slow clock's is positive.
+pub type Drift = Int where -500_000 <= it <= 500_000
 
-pub fn Rate.shortest(self, ticks: Ticks) -> Elapsed {
-  @scale(ticks, 1_000_000 - @tolerance, :floor)
-}
-
-pub fn Rate.longest(self, ticks: Ticks) -> Elapsed {
-  @scale(ticks, 1_000_000 + @tolerance, :ceiling)
-}
-
-fn Rate.scale(self, ticks: Ticks, millionths: Int, rounding: Round) -> Elapsed {
-  ticks.mul_div(millionths, @ticks_per_second * 1000, rounding)
+pub fn Rate.elapsed(self, ticks: Ticks, drift: Drift = 0, rounding: Round = :floor) -> Elapsed {
+  ticks.mul_div(1_000_000 + drift, @ticks_per_second * 1000, rounding)
     else panic("max_ticks keeps this in range")
+}
+
+pub fn Rate.shortest(self, ticks: Ticks) -> Elapsed { @elapsed(ticks, -@tolerance, :floor) }
+
+pub fn Rate.longest(self, ticks: Ticks) -> Elapsed { @elapsed(ticks, @tolerance, :ceiling) }
+
+// The drift within the tolerance that comes closest to making `ticks` take `elapsed`.
+pub fn Rate.closest_drift(self, ticks: Ticks, elapsed: Int) -> Drift {
+  if elapsed <= @shortest(ticks) { return -@tolerance }
+  if elapsed >= @longest(ticks) { return @tolerance }
+
+  millionths = elapsed.mul_div(@ticks_per_second * 1000, ticks, :half_even)
+    else panic("it's between the limits, which differ")
+  millionths - 1_000_000
 }
 
 test "limits are rounded outward" {
   rate = Rate { ticks_per_second: 3, tolerance: 10_000 }
-  expect (rate.shortest(300), rate.nominal(300), rate.longest(300)) == (99_000, 100_000, 101_000)
+  expect (rate.shortest(300), rate.elapsed(300), rate.longest(300)) == (99_000, 100_000, 101_000)
   expect (rate.shortest(2), rate.longest(2)) == (660, 674)
 }
 
 test "any count of ticks has limits around its nominal time" (rate: Rate, ticks: Ticks) {
-  expect rate.shortest(ticks) <= rate.nominal(ticks) <= rate.longest(ticks)
+  expect rate.shortest(ticks) <= rate.elapsed(ticks) <= rate.longest(ticks)
+}
+
+test "the closest drift is within the tolerance" (rate: Rate, ticks: Ticks, elapsed: Int) {
+  expect rate.closest_drift(ticks, elapsed).abs() <= rate.tolerance
 }

@@ -1,9 +1,10 @@
 // The fixes that are in use, and the real times that they give to the logger's stamps. A timeline
 // is worked out afresh by each command, and is never stored.
-import ./fixes { Conflict, Fix }
-import ./odometer { Odometer }
-import ./rates { Rate }
-import ./stamps { Stamp }
+import ./fixes { Conflict, Fix, FixTime, slack }
+import ./odometer { Odometer, Ticks }
+import ./placement { Placement }
+import ./rates { Drift, Rate }
+import ./stamps { PowerOn, Stamp }
 
 pub type Timeline {
   pub readonly odometer: Odometer,
@@ -36,4 +37,102 @@ pub fn Timeline.offer(edit self, fix: Fix) -> Objection? {
 // The number of fixes in use at or before a stamp.
 fn Timeline.count_up_to(self, stamp: Stamp) -> Size {
   @fixes.partition_point(fix => not stamp.is_before(fix.stamp))
+}
+
+// The fixes in use in one power-on.
+pub fn Timeline.fixes_in(self, power_on: PowerOn) -> [Fix] {
+  start = @fixes.partition_point(fix => fix.stamp.power_on < power_on)
+  end = @fixes.partition_point(fix => fix.stamp.power_on <= power_on)
+  @fixes[start..end]
+}
+
+// The drift from a power-on's first fix to its last. It's none unless there are two, and 0 if their
+// own error could explain it, since that error would be magnified far from the fixes.
+pub fn Timeline.drift(self, power_on: PowerOn) -> Drift? {
+  [first, .., last] = @fixes_in(power_on) else return none
+  ticks = last.stamp.tick - first.stamp.tick
+  elapsed = last.time - first.time
+  if (elapsed - @rate.elapsed(ticks)).abs() <= slack { return 0 }
+
+  @rate.closest_drift(ticks, elapsed)
+}
+
+// The nearest fix on one side of a stamp, and the ticks that separate them.
+data Neighbor { time: FixTime, ticks: Ticks, is_same_power_on: Bool }
+
+// Says when a stamp happened. The stamp can't be later than its power-on's last reading.
+pub fn Timeline.place(self, stamp: Stamp) -> Placement {
+  require stamp.tick <= @odometer.length(stamp.power_on)
+
+  index = @count_up_to(stamp)
+  before = @fixes.get(index - 1).map(fix => Neighbor {
+    time: fix.time,
+    ticks: @odometer.ticks_between(fix.stamp, stamp),
+    is_same_power_on: fix.stamp.power_on == stamp.power_on,
+  })
+
+  after = @fixes.get(index).map(fix => Neighbor {
+    time: fix.time,
+    ticks: @odometer.ticks_between(stamp, fix.stamp),
+    is_same_power_on: fix.stamp.power_on == stamp.power_on,
+  })
+
+  earliest = earliest_time(before, after, @rate)
+  latest = latest_time(before, after, @rate)
+  (some(low), some(high)) = (earliest, latest) else return :unplaced(earliest, latest)
+  time =
+    best_time(before, after, @rate, @drift(stamp.power_on) else 0) else return :bounded(low, high)
+
+  // Rounding can leave the best time a millisecond outside its limits.
+  :timed(time.clamp(low, high), low, high)
+}
+
+// Any earlier fix limits how early a stamp can be. A later one does so only in the same power-on.
+fn earliest_time(before: Neighbor?, after: Neighbor?, rate: Rate) -> Int? {
+  by_before = before.map(fix => fix.time + rate.shortest(fix.ticks) - slack)
+  if after is some(fix) and fix.is_same_power_on {
+    by_after = fix.time - rate.longest(fix.ticks) - slack
+    return max(by_after, by_before else by_after)
+  }
+
+  by_before
+}
+
+fn latest_time(before: Neighbor?, after: Neighbor?, rate: Rate) -> Int? {
+  by_after = after.map(fix => fix.time - rate.shortest(fix.ticks) + slack)
+  if before is some(fix) and fix.is_same_power_on {
+    by_before = fix.time + rate.longest(fix.ticks) + slack
+    return min(by_before, by_after else by_before)
+  }
+
+  by_after
+}
+
+// Interpolates between two fixes of a stamp's own power-on, or else counts from the one that it
+// has. Counts from two power-ons toward each other could cross, so neither may pass the straight
+// line between their fixes, which is the time if the logger was never off.
+fn best_time(before: Neighbor?, after: Neighbor?, rate: Rate, drift: Drift) -> Int? {
+  if before is some(from) and from.is_same_power_on {
+    counted = from.time + rate.elapsed(from.ticks, drift)
+    to = after else return counted
+    return if to.is_same_power_on {
+      interpolate(from, to)
+    } else {
+      min(counted, interpolate(from, to))
+    }
+  }
+
+  to = try after
+  if not to.is_same_power_on { return none }
+  counted = to.time - rate.elapsed(to.ticks, drift)
+  from = before else return counted
+  max(counted, interpolate(from, to))
+}
+
+fn interpolate(from: Neighbor, to: Neighbor) -> Int {
+  if from.ticks == 0 { return from.time }
+
+  share = (to.time - from.time).mul_div(from.ticks, from.ticks + to.ticks, :floor)
+    else panic("a share is no more than the whole")
+  from.time + share
 }

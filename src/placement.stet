@@ -1,0 +1,24 @@
+// What's known about when something happened. Times are in milliseconds since 1970.
+
+pub type Placement =
+  | timed(time: Int, earliest: Int, latest: Int)  // Its own power-on has a fix.
+  | bounded(earliest: Int, latest: Int)           // It has none, but an earlier and a later one do.
+  | unplaced(earliest: Int?, latest: Int?)        // At least one of these is none.
+
+pub fn Placement.time(self) -> Int? {
+  if self is :timed(time, _, _) { time } else { none }
+}
+
+pub fn Placement.earliest(self) -> Int? {
+  match self {
+    :timed(_, earliest, _) | :bounded(earliest, _) => earliest
+    :unplaced(earliest, _) => earliest
+  }
+}
+
+pub fn Placement.latest(self) -> Int? {
+  match self {
+    :timed(_, _, latest) | :bounded(_, latest) => latest
+    :unplaced(_, latest) => latest
+  }
+}
