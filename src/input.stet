@@ -1,0 +1,46 @@
+// Reads the lines that are downloaded from a logger. Blank lines and a header are skipped.
+import ./readings { Depth, Meters, Reading }
+import ./stamps { Stamp }
+
+pub table Problem | message: LogLine {
+  reading_columns | "expected power_on,tick,depth_m"
+  stamp           | "the power-on must be a whole number under 2^32, and the tick one up to 10^15"
+  depth           | "the depth must be in meters, within 11000 of 0 and with at most 3 decimal places"
+  order           | "this reading doesn't come after the one before it"
+}
+
+pub data BadLine { number: Int, problem: Problem }
+
+pub fn parse_readings(text: [u8]) -> List<Reading> {
+  var readings = List<Reading>()
+  for_each_row(text, :reading_columns, (stamp, cell) => {
+    depth = parse_depth(cell) else fail Problem.depth
+    if readings.last() is some(last) and not last.stamp.is_before(stamp) { fail Problem.order }
+    readings.push(Reading { stamp, depth })
+  })
+
+  readings
+}
+
+fn parse_depth(cell: [u8]) -> Depth? { Depth.of(try Meters.read(try cell.utf8())) }
+
+// Passes on each row's stamp and its third cell.
+fn for_each_row(text: [u8], wrong_columns: Problem, handle: fn(Stamp, [u8]) fails Problem) {
+  var number = 0
+  for line in (text.strip_prefix("\u{feff}") else text).split('\n') {
+    number += 1
+    if line.trim().is_empty() or line.starts_with("power_on,") { continue }
+
+    (power_on, tick, cell) = three_cells(line) else fail BadLine { number, problem: wrong_columns }
+    stamp = Stamp.parse(power_on, tick) else fail BadLine { number, problem: :stamp }
+    handle(stamp, cell) catch problem { fail BadLine { number, problem } }
+  }
+}
+
+fn three_cells(line: [u8]) -> ([u8], [u8], [u8])? {
+  (first, some(rest)) = line.cut(',') else return none
+  (second, some(third)) = rest.cut(',') else return none
+  if third.has(',') { return none }
+
+  (first.trim(), second.trim(), third.trim())
+}
