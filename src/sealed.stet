@@ -18,6 +18,7 @@ pub table Problem | message: LogLine {
   missing         | "is missing"
   wrong_size      | "is the wrong size"
   checksum        | "fails its checksum"
+  conflict        | "conflicts with another file"
   unreadable      | "has contents that this version can't read"
 }
 
@@ -47,6 +48,22 @@ pub fn read_head<T: Bytes<Anywhere> + Owned>(folder: io.Folder, name: Str) -> He
   if not header.starts_with(magic) { fail damaged(name, :unreadable) }
   value = bytes.try_decode<T>(head) else fail damaged(name, :unreadable)
   Head { value, body_at: head_at + head_size }
+}
+
+pub fn read_block(folder: io.Folder, name: Str, at: Size, size: Size) -> List<u8> {
+  open(folder, name).read_exact(at, size) else fail damaged(name, :wrong_size)
+}
+
+// A series is a subfolder whose files are numbered from 1, so that a lost one leaves a gap.
+pub fn name_in(series: Str, number: Int) -> Text { "{series}/{number.zero_pad(8)}" }
+
+// The highest number in a series. It ignores other names, such as that of an unfinished save.
+pub fn last_number(folder: io.Folder, series: Str) -> Size {
+  names = folder.list_names(series) catch io.Error { reason: :missing, .. } {
+    fail damaged(series, :missing)
+  }
+
+  names.filter_map(name => Size.of(try name.parse_digits(10))).max() else 0
 }
 
 fn open(folder: io.Folder, name: Str) -> io.File {
