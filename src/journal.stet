@@ -1,0 +1,82 @@
+// Everything that has been said about the clock, in the order that it was said. Which fixes are in
+// use is never stored. It's worked out from this, so a withdrawn fix leaves no trace in any time.
+import bytes { Bytes }
+import ./fixes { Fix }
+import ./odometer { Odometer }
+import ./rates { Rate, Tolerance }
+import ./timeline { Objection, Timeline }
+
+// Fixes are numbered from 1 as they arrive.
+pub type Entry =
+  | add(List<Fix>)
+  | withdraw(number: Int)
+  | restore(number: Int)
+  | set_tolerance(Tolerance)
+
+pub Entry is Bytes { is_saved = true }
+
+pub data Filed { fix: Fix, is_withdrawn: Bool = false }
+
+pub type Journal {
+  pub readonly rate: Rate,
+  pub readonly filed: List<Filed> = [],
+  numbers: Map<Fix, Int> = Map(),
+}
+
+pub data NoSuchFix { number: Int }
+
+pub fn Journal.new(rate: Rate) -> Journal { Journal { rate } }
+
+pub fn Journal.number_of(self, fix: Fix) -> Int? { @numbers.get(fix) }
+
+// The part of an entry that would change something, or none. A fix that's already filed isn't added
+// again, so that loading the logger's fixes once more doesn't bring back one that was withdrawn.
+pub fn Journal.new_part(self, entry: Entry) -> Entry? {
+  match entry {
+    :add(fixes) => {
+      unseen = Set.of(fixes.filter(fix => not @numbers.has(fix))).keys()
+      if unseen.is_empty() { none } else { :add(unseen) }
+    }
+    :withdraw(number) => if @filed[@index_of(number)].is_withdrawn { none } else { entry }
+    :restore(number) => if @filed[@index_of(number)].is_withdrawn { entry } else { none }
+    :set_tolerance(tolerance) => if tolerance == @rate.tolerance { none } else { entry }
+  }
+}
+
+pub fn Journal.apply(edit self, entry: Entry) {
+  match entry {
+    :add(fixes) => for fix in fixes {
+      @filed.push(Filed { fix })
+      @numbers[fix] = @filed.size
+    }
+    :withdraw(number) => @filed[@index_of(number)].is_withdrawn = true
+    :restore(number) => @filed[@index_of(number)].is_withdrawn = false
+    :set_tolerance(tolerance) => @rate.tolerance = tolerance
+  }
+}
+
+fn Journal.index_of(self, number: Int) -> Size {
+  if not (1 <= number <= @filed.size) { fail NoSuchFix { number } }
+  number - 1
+}
+
+pub type Verdict = in_use | withdrawn | set_aside(Objection)
+
+// There's a verdict for each filed fix.
+pub data Review { timeline: Timeline, verdicts: List<Verdict> }
+
+// Judges the fixes in the order that they arrived, so a new one never displaces one that's in use.
+pub fn Journal.review(self, take odometer: Odometer) -> Review {
+  var timeline = Timeline(odometer, @rate), verdicts = List<Verdict>()
+  for filed in @filed {
+    if filed.is_withdrawn {
+      verdicts.push(:withdrawn)
+    } else if timeline.offer(filed.fix) is some(objection) {
+      verdicts.push(:set_aside(objection))
+    } else {
+      verdicts.push(:in_use)
+    }
+  }
+
+  Review { timeline, verdicts }
+}
