@@ -1,9 +1,13 @@
 // Reads the lines that are downloaded from a logger. Blank lines and a header are skipped.
+import time
+import ./fixes { Fix }
 import ./readings { Depth, Meters, Reading }
 import ./stamps { Stamp }
 
 pub table Problem | message: LogLine {
   reading_columns | "expected power_on,tick,depth_m"
+  fix_columns     | "expected power_on,tick,time"
+  time            | "the time must look like 2027-01-05T09:30:00Z or 2027-01-05T20:30:00+11:00"
   stamp           | "the power-on must be a whole number under 2^32, and the tick one up to 10^15"
   depth           | "the depth must be in meters, within 11000 of 0 and with at most 3 decimal places"
   order           | "this reading doesn't come after the one before it"
@@ -23,6 +27,16 @@ pub fn parse_readings(text: [u8]) -> List<Reading> {
 }
 
 fn parse_depth(cell: [u8]) -> Depth? { Depth.of(try Meters.read(try cell.utf8())) }
+
+pub fn parse_fixes(text: [u8]) -> List<Fix> {
+  var fixes = List<Fix>()
+  for_each_row(text, :fix_columns, (stamp, cell) => {
+    moment = time.parse(cell) else fail Problem.time
+    fixes.push(Fix { stamp, time: moment.ms() })
+  })
+
+  fixes
+}
 
 // Passes on each row's stamp and its third cell.
 fn for_each_row(text: [u8], wrong_columns: Problem, handle: fn(Stamp, [u8]) fails Problem) {

@@ -1,4 +1,4 @@
-import ./helpers { reading_at }
+import ./helpers { fix_at, reading_at }
 
 test "reads rows, and skips a header and blank lines" {
   expect parse_readings("\u{feff}power_on,tick,depth_m\r\n1,0,-0.02\r\n\r\n1, 5, 3\n2,0,12.125")
@@ -19,4 +19,10 @@ test "a bad reading is refused with its line" {
   )
   expect parse_readings("2,5,1\n\n{line}\n") fails BadLine(bad)
     and bad == BadLine { number: 3, problem }
+}
+
+test "fixes may come in any order, and each time needs an offset" {
+  expect parse_fixes("power_on,tick,time\n2,0,1970-01-01T11:00:09+11:00\n1,7,1970-01-01T00:00:01Z")
+    == [fix_at("2:0", 9), fix_at("1:7", 1)]
+  expect parse_fixes("1,7,2027-01-05T09:30:00") fails BadLine { number: 1, problem: :time }
 }

@@ -2,10 +2,16 @@
 import cli
 import io
 import system
+import time
+import ./fixes { Fix }
 import ./input
+import ./journal { Entry }
 import ./odometer
 import ./rates { Rate, TicksPerSecond, Tolerance }
+import ./readings { Reading }
+import ./report { Outcome }
 import ./sealed
+import ./stamps { Stamp }
 import ./store { Store }
 
 // Stores a depth logger's readings by their ticks, and works out real times from clock fixes.
@@ -15,9 +21,18 @@ data Options {
 }
 
 type Command =
-  | init(Init)             // make a store for one logger
-  | seal(file: cli.File?)  // store lines of power_on,tick,depth_m from a file or standard input
-  | readings               // print the readings as CSV
+  | init(Init)                          // make a store for one logger
+  | seal(file: cli.File?)               // store lines of power_on,tick,depth_m
+  | fix(stamp: Stamp, time: FixMoment)  // say what time it was at POWER_ON:TICK
+  | add_fixes(file: cli.File?)          // add lines of power_on,tick,time
+  | withdraw(number: Int)               // stop using a fix
+  | restore(number: Int)                // undo a fix's withdrawal
+  | tolerance(ppm: Tolerance)           // change how far the clock may drift
+  | fixes                               // list the fixes, and why any is set aside
+  | readings                            // print the readings as CSV
+
+type FixMoment = Moment
+  where time.min_millis <= it.ms() <= time.max_millis, "must be in the years 0 to 9999"
 
 data Init {
   ticks_per_second: TicksPerSecond = 1,  // how fast the logger's clock should tick
@@ -35,20 +50,63 @@ fn run(dir: Path, command: Command) {
   match command {
     :init(Init { ticks_per_second, tolerance }) =>
       store.create(dir, Rate { ticks_per_second, tolerance })
-    :seal(file) => seal(dir, file)
+    :seal(file) => seal(dir, input.parse_readings(read_input(file)))
+    :fix(stamp, moment) => add_fix(dir, Fix { stamp, time: moment.ms() })
+    :add_fixes(file) => add_fixes(dir, input.parse_fixes(read_input(file)))
+    :withdraw(number) => record(dir, :withdraw(number), :fix(number))
+    :restore(number) => record(dir, :restore(number), :fix(number))
+    :tolerance(ppm) => record(dir, :set_tolerance(ppm), :tolerance)
+    :fixes => print_fixes(dir)
     :readings => print_readings(dir)
   }
 }
 
 fn read_input(file: cli.File?) -> List<u8> { io.reader_or_stdin(file?.path()).read_all() }
 
-fn seal(dir: Path, file: cli.File?) {
-  readings = input.parse_readings(read_input(file))
+// Makes a change and prints its outcome. Any change can bring other fixes into use or set them
+// aside, so it prints those too.
+fn change_store<E>(dir: Path, change: fn(edit Store) -> Outcome fails E) {
   var log = Store.open_to_change(dir)
-  added = log.seal(readings)
-  Console.print(
-    "sealed {added.with_noun("reading", "readings")}, {readings.size - added} already stored"
-  )
+  before = log.review().verdicts
+  outcome = change(edit log)
+  text = report.change(outcome, log.journal, before, log.review().verdicts)
+  _ = take log  // A slow reader of the output mustn't hold up other commands.
+  io.with_stdout(print => print(text))
+}
+
+fn seal(dir: Path, readings: [Reading]) {
+  change_store(dir, (edit log) => {
+    added = log.seal(readings)
+    :sealed(added, readings.size - added)
+  })
+}
+
+fn add_fixes(dir: Path, fixes: [Fix]) {
+  change_store(dir, (edit log) => {
+    had = log.journal.filed.size
+    log.record(:add(copy fixes))
+    added = log.journal.filed.size - had
+    :added_fixes(added, fixes.size - added)
+  })
+}
+
+fn add_fix(dir: Path, fix: Fix) {
+  change_store(dir, (edit log) => {
+    log.record(:add([fix]))
+    :fix(log.journal.number_of(fix) else panic("it has just been filed"))
+  })
+}
+
+fn record(dir: Path, entry: Entry, outcome: Outcome) {
+  change_store(dir, (edit log) => {
+    log.record(entry)
+    outcome
+  })
+}
+
+fn print_fixes(dir: Path) {
+  log = Store.open(dir)
+  io.with_stdout(print => print(report.fixes_table(log.journal, log.review().verdicts)))
 }
 
 fn print_readings(dir: Path) {
@@ -82,6 +140,7 @@ fn main() -> u8 {
     return match failure {
       store.Refusal(refusal) => complain(exit_refused, describe_refusal(refusal))
       input.BadLine(bad) => complain(exit_refused, "line {bad.number}: {bad.problem.message}")
+      journal.NoSuchFix(missing) => complain(exit_refused, "there's no fix {missing.number}")
       odometer.TooManyTicks(_) =>
         complain(exit_refused, "the power-ons add up to more than 10^15 ticks")
       sealed.Damaged(damage) =>

@@ -76,3 +76,92 @@ test "whatever fails, a download is sealed whole or not at all" with scenarios {
 test "whatever fails, init can be run again" with scenarios {
   with_tool(() => check_all_or_nothing("log init"))
 }
+
+// A store with two power-ons of 100 ticks, and a fix at the start of the first.
+fn with_store(scene: fn()) {
+  with_tool(() => {
+    _ = ok("init")
+    _ = ok("seal", "1,0,0\n1,50,4\n1,100,0\n2,0,0\n2,50,6\n2,100,0\n")
+    expect ok("fix 1:0 2027-01-05T10:00:00Z") == "fix 1: in use\n"
+    scene()
+  })
+}
+
+const first_fix = "fix 1 (1:0 at 2027-01-05T10:00:00Z)"
+
+test "a fix that's set aside is kept, and comes back when the other is withdrawn" with scenarios {
+  with_store(() => {
+    backward = "set aside: time would run backward between it and {first_fix}"
+    expect ok("fix 2:0 2027-01-05T20:00:00+11:00") == "fix 2: {backward}\n"
+    expect ok("fixes") == """
+      FIX  STAMP  TIME                  STATUS
+      1    1:0    2027-01-05T10:00:00Z  in use
+      2    2:0    2027-01-05T09:00:00Z  {backward}
+
+      """
+    expect ok("withdraw 1") == "fix 1: withdrawn\nfix 2: in use\n"
+    expect ok("fix 1:0 2027-01-05T10:00:00Z") == "fix 1: withdrawn\n"
+    expect ok("restore 1") == "fix 1: in use\nfix 2: {backward}\n"
+    expect run_command("log withdraw 3") == failed(1, "there's no fix 3")
+  })
+}
+
+test "new readings or a new tolerance can change which fixes are used" with scenarios {
+  with_store(() => {
+    fixes = "1,0,2027-01-05T10:00:00Z\n1,0,2027-01-05T10:00:01Z\n1,100,2027-01-05T10:01:50Z\n"
+    expect ok("add-fixes", "{fixes}3,0,2027-01-05T10:05:00Z") == """
+      added 3 fixes, 1 already stored
+      fix 2: set aside: {first_fix} gives that tick another time
+      fix 3: set aside: too much time for the 100 ticks between it and {first_fix}
+
+      """
+    expect ok("seal", "2,300,0") == """
+      sealed 1 reading, 0 already stored
+      fix 4: set aside: too little time for the 400 ticks between it and {first_fix}
+
+      """
+    expect ok("tolerance 100000") == "the tolerance is 100000 parts per million\nfix 3: in use\n"
+  })
+}
+
+test "the times at the ends of the calendar are accepted, and none beyond" with scenarios {
+  with_store(() => {
+    expect ok("fix 0:0 0000-01-01T00:00:00Z") == "fix 2: in use\n"
+    expect ok("fix 3:0 9999-12-31T23:59:59.999Z") == "fix 3: in use\n"
+    expect run_command("log fix 4:0 9999-12-31T23:59:59-01:00").exit_code == 2
+  })
+}
+
+table Change | arguments: Str {
+  seal       | "log seal readings.csv"
+  seal_other | "log seal other.csv"
+  fix        | "log fix 2:0 2027-01-05T10:02:00Z"
+  add_fixes  | "log add-fixes fixes.csv"
+  withdraw   | "log withdraw 1"
+  tolerance  | "log tolerance 50"
+}
+
+fn write_downloads() {
+  scenarios.write_file("readings.csv", "1,200,1\n3,0,2\n")
+  scenarios.write_file("other.csv", "3,0,9\n4,0,2\n")
+  scenarios.write_file("fixes.csv", "2,0,2027-01-06T00:00:00Z\n3,0,2027-01-07T00:00:00Z\n")
+}
+
+const state: List<Text> = ["log readings", "log fixes"]
+
+test "whatever fails, a change is made whole or not at all" (change: Change) with scenarios {
+  set_time_limit(120s)
+  with_store(() => {
+    write_downloads()
+    check_all_or_nothing(change.arguments, reads: state)
+  })
+}
+
+test "two commands at once act as if one ran after the other" (first: Change, second: Change?)
+    with scenarios {
+  set_time_limit(120s)
+  with_store(() => {
+    write_downloads()
+    check_concurrent(first.arguments, second?.arguments else "log readings", reads: state)
+  })
+}

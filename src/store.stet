@@ -2,8 +2,10 @@
 //
 //   logger        the clock's rate
 //   segments/N    the segments that one command sealed
+//   fixes/N       one entry of the journal
 import bytes { Bytes }
 import io
+import ./journal { Entry, Journal, Review }
 import ./odometer { Odometer }
 import ./rates { Rate }
 import ./readings { Reading }
@@ -13,6 +15,7 @@ import ./stamps { Stamp }
 
 const logger_file = "logger"
 const segment_series = "segments"
+const fix_series = "fixes"
 
 pub type Refusal = not_a_store | already_made(Rate) | changes_reading(Stamp) | inside_segment(Stamp)
 
@@ -27,8 +30,9 @@ pub data Stored { segment: Segment, file_number: Size, block_at: Size }
 pub type Store {
   folder: io.Folder,
   lock: io.Lock?,  // A store has to hold this to be changed.
-  rate: Rate,
   segment_files: Size = 0,
+  fix_files: Size = 0,
+  pub readonly journal: Journal,
   pub readonly segments: List<Stored> = [],  // These are in the logger's order, and don't overlap.
 }
 
@@ -42,6 +46,7 @@ pub fn create(dir: Path, rate: Rate) {
     folder.sync()
   } else {
     folder.make_folders(segment_series)
+    folder.make_folders(fix_series)
     sealed.save(folder, logger_file, rate)
   }
 }
@@ -61,7 +66,7 @@ pub fn Store.open_to_change(dir: Path) -> Store {
 
   // A run that was killed may have left a file whose name isn't durable yet. This run mustn't build
   // on that file, or report it as stored, until it is.
-  store.folder.sync_all(["", segment_series])
+  store.folder.sync_all(["", segment_series, fix_series])
   store
 }
 
@@ -69,8 +74,9 @@ fn load(take folder: io.Folder, take lock: io.Lock?) -> Store {
   if not folder.exists(logger_file) { fail Refusal.not_a_store }
 
   rate = sealed.read_head<Rate>(folder, logger_file).value
-  var store = Store { folder, lock, rate }
+  var store = Store { folder, lock, journal: Journal(rate) }
   store.load_segments()
+  store.load_journal()
   store
 }
 
@@ -94,6 +100,28 @@ fn Store.load_segments(edit self) {
   }
 }
 
+fn Store.load_journal(edit self) {
+  for file_number in @fix_files + 1..=sealed.last_number(@folder, fix_series) {
+    name = sealed.name_in(fix_series, file_number)
+    entry = sealed.read_head<Entry>(@folder, name).value
+    @journal.apply(entry) catch _ { fail sealed.damaged(name, :conflict) }
+    @fix_files = file_number
+  }
+}
+
+pub fn Store.review(self) -> Review {
+  @journal.review(Odometer(@segments.map(stored => stored.segment.last)))
+}
+
+// Adds whatever is new in an entry to the journal.
+pub fn Store.record(edit self, entry: Entry) {
+  require @lock is not none
+
+  part = @journal.new_part(entry) else return
+  sealed.save(@folder, sealed.name_in(fix_series, @fix_files + 1), part)
+  @load_journal()
+}
+
 fn Stored.file(self) -> Text { sealed.name_in(segment_series, @file_number) }
 
 pub fn Store.readings_in(self, stored: Stored) -> List<Reading> {
@@ -114,7 +142,7 @@ pub fn Store.seal(edit self, readings: [Reading]) -> Int {
     }
 
     for part in run.chunks(segments.max_readings) {
-      (segment, block) = segments.pack(part, @rate.ticks_per_second)
+      (segment, block) = segments.pack(part, @journal.rate.ticks_per_second)
       index.segments.push(segment)
       body.append(block)
       added += part.size

@@ -1,0 +1,72 @@
+// The words and tables that the commands print.
+import time
+import unicode
+import ./fixes { Conflict }
+import ./journal { Journal, Verdict }
+
+fn utc_text(ms: Int) -> Text { time.format_ms(Moment.from_ms(ms)).replace(".000Z", "Z") }
+
+// What a command that changes the store has to tell.
+pub type Outcome =
+  | sealed(added: Int, repeated: Int)
+  | added_fixes(added: Int, repeated: Int)
+  | fix(number: Int)
+  | tolerance
+
+// Gives the outcome, and then a line for each other fix that has been set aside or come back.
+pub fn change(outcome: Outcome, journal: Journal, before: [Verdict], after: [Verdict]) -> Text {
+  var text: Text = match outcome {
+    :sealed(added, repeated) =>
+      "sealed {added.with_noun("reading", "readings")}, {repeated} already stored\n"
+    :added_fixes(added, repeated) =>
+      "added {added.with_noun("fix", "fixes")}, {repeated} already stored\n"
+    :fix(number) => verdict_line(journal, number, after[number - 1])
+    :tolerance => "the tolerance is {journal.rate.tolerance} parts per million\n"
+  }
+
+  for index, verdict in after {
+    was_set_aside = before.get(index) is some(:set_aside(_))
+    if was_set_aside != (verdict is :set_aside(_)) and outcome != :fix(index + 1) {
+      text.add(verdict_line(journal, index + 1, verdict))
+    }
+  }
+
+  text
+}
+
+fn verdict_line(journal: Journal, number: Int, verdict: Verdict) -> Text {
+  "fix {number}: {describe_verdict(journal, verdict)}\n"
+}
+
+pub fn fixes_table(journal: Journal, verdicts: [Verdict]) -> Text {
+  var rows: List<List<Text>> = [["FIX", "STAMP", "TIME", "STATUS"]]
+  for index, filed in journal.filed {
+    status = describe_verdict(journal, verdicts[index])
+    rows.push(["{index + 1}", "{filed.fix.stamp}", utc_text(filed.fix.time), status])
+  }
+
+  unicode.format_table(rows, [])
+}
+
+fn describe_verdict(journal: Journal, verdict: Verdict) -> Text {
+  match verdict {
+    :in_use => "in use"
+    :withdrawn => "withdrawn"
+    :set_aside(objection) => {
+      number = journal.number_of(objection.other) else panic("a fix in use has been filed")
+      other = "fix {number} ({objection.other.stamp} at {utc_text(objection.other.time)})"
+      "set aside: {describe_conflict(objection.conflict, other)}"
+    }
+  }
+}
+
+fn describe_conflict(conflict: Conflict, other: Str) -> Text {
+  match conflict {
+    :same_tick => "{other} gives that tick another time"
+    :backward => "time would run backward between it and {other}"
+    :too_soon(ticks) =>
+      "too little time for the {ticks.with_noun("tick", "ticks")} between it and {other}"
+    :too_late(ticks) =>
+      "too much time for the {ticks.with_noun("tick", "ticks")} between it and {other}"
+  }
+}
