@@ -3,6 +3,8 @@ import cli
 import io
 import system
 import time
+import tzdata
+import zone { Zone }
 import ./fixes { Fix }
 import ./input
 import ./journal { Entry }
@@ -11,6 +13,7 @@ import ./rates { Rate, TicksPerSecond, Tolerance }
 import ./readings { Reading }
 import ./report { Outcome }
 import ./sealed
+import ./search { Period }
 import ./stamps { Stamp }
 import ./store { Store }
 
@@ -29,6 +32,7 @@ type Command =
   | restore(number: Int)                // undo a fix's withdrawal
   | tolerance(ppm: Tolerance)           // change how far the clock may drift
   | fixes                               // list the fixes, and why any is set aside
+  | dives(Search)                       // list the dives that may have happened on some dates
   | readings                            // print the readings as CSV
 
 type FixMoment = Moment
@@ -39,8 +43,23 @@ data Init {
   tolerance: Tolerance = 10_000,         // how far it may drift, in parts per million
 }
 
+data Search {
+  on: time.Date?,          // one day, as YYYY-MM-DD
+  from: time.Date?,        // the first day
+  to: time.Date?,          // the last day
+  zone: ZoneName = "UTC",  // the time zone of the days and times
+}
+  where on is none or (from is none and to is none), "--on can't be used with --from or --to",
+    not (from is some(first) and to is some(last) and last < first), "--from is after --to"
+
+type ZoneName = Text where tzdata.load(it) is not none, "must be a name such as Australia/Hobart"
+
 Options is cli.Cli { store as "STORE", command as "COMMAND" }
 Init is cli.Cli { tolerance as "--tolerance PPM" }
+
+Search is cli.Cli {
+  on as "--on DATE", from as "--from DATE", to as "--to DATE", zone as "--zone NAME"
+}
 
 // A wrong command line exits with 2.
 const exit_refused: u8 = 1
@@ -57,6 +76,7 @@ fn run(dir: Path, command: Command) {
     :restore(number) => record(dir, :restore(number), :fix(number))
     :tolerance(ppm) => record(dir, :set_tolerance(ppm), :tolerance)
     :fixes => print_fixes(dir)
+    :dives(wanted) => print_dives(dir, wanted)
     :readings => print_readings(dir)
   }
 }
@@ -107,6 +127,16 @@ fn record(dir: Path, entry: Entry, outcome: Outcome) {
 fn print_fixes(dir: Path) {
   log = Store.open(dir)
   io.with_stdout(print => print(report.fixes_table(log.journal, log.review().verdicts)))
+}
+
+fn load_zone(name: ZoneName) -> Zone { tzdata.load(name) else panic("its type says that it loads") }
+
+fn print_dives(dir: Path, wanted: Search) {
+  local = load_zone(wanted.zone)
+  period = Period.of_days(wanted.on else wanted.from, wanted.on else wanted.to, local)
+  log = Store.open(dir)
+  found = search.dives_in(period, log.dives(), log.review().timeline)
+  io.with_stdout(print => print(report.dives_table(found, log.journal.rate, local)))
 }
 
 fn print_readings(dir: Path) {

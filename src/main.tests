@@ -165,3 +165,66 @@ test "two commands at once act as if one ran after the other" (first: Change, se
     check_concurrent(first.arguments, second?.arguments else "log readings", reads: state)
   })
 }
+
+// Four power-ons with a dive each, and fixes in the first and the third.
+fn with_season(scene: fn()) {
+  with_tool(() => {
+    _ = ok("init")
+    for power_on in 1..=4 {
+      _ = ok("seal", "{power_on},0,0\n{power_on},1000,2\n{power_on},1200,7.5\n")
+      _ = ok("seal", "{power_on},1400,3\n{power_on},2000,0\n")
+    }
+
+    _ = ok("fix 1:0 2027-01-01T22:00:00Z")
+    _ = ok("fix 1:2000 2027-01-01T22:33:30Z")
+    _ = ok("fix 3:0 2027-01-04T23:40:00Z")
+    scene()
+  })
+}
+
+fn dives_found(options: Str) -> Text {
+  ok("dives {options}").lines()[1..].map(line => line.cut(' ').0).join(" ")
+}
+
+test "dives are marked as timed, bounded or unplaced" with scenarios {
+  with_season(() => {
+    expect ok("dives") == """
+      DIVE     LENGTH  DEPTH  STATUS    START
+      1:1000  0:06:42  7.5 m  timed     2027-01-01T22:16:45Z ±7s
+      2:1000  0:06:40  7.5 m  bounded   between 2027-01-01T22:49:58Z and 2027-01-04T23:23:32Z
+      3:1000  0:06:40  7.5 m  timed     2027-01-04T23:56:40Z ±12s
+      4:1000  0:06:40  7.5 m  unplaced  not before 2027-01-05T00:29:28Z
+
+      """
+  })
+}
+
+test "a search finds each dive that its dates can't rule out" with scenarios {
+  with_season(() => {
+    expect dives_found("--on 2026-12-31") == ""
+    expect dives_found("--on 2027-01-01") == "1:1000 2:1000"
+    expect dives_found("--on 2027-01-03") == "2:1000"
+    expect dives_found("--on 2027-01-04") == "2:1000 3:1000"
+    expect dives_found("--on 2027-01-05") == "3:1000 4:1000"  // One runs past midnight.
+    expect dives_found("--from 2027-01-02 --to 2027-01-04") == "2:1000 3:1000"
+    expect dives_found("--to 2027-01-01") == "1:1000 2:1000"
+    expect dives_found("--on 9999-12-31") == "4:1000"
+    for number in 1..=3 { _ = ok("withdraw {number}") }
+    expect dives_found("--on 1999-01-01") == "1:1000 2:1000 3:1000 4:1000"
+  })
+}
+
+test "days can be the diver's own" with scenarios {
+  with_season(() => {
+    expect dives_found("--on 2027-01-01 --zone Australia/Hobart") == ""
+    expect ok("dives --on 2027-01-02 --zone Australia/Hobart")
+      .contains("2027-01-02T09:16:45+11:00 ±7s")
+    options = each(
+      "--zone Atlantis",
+      "--on 2027-02-30",
+      "--on 2027-01-01 --to 2027-01-02",
+      "--from 2027-01-02 --to 2027-01-01",
+    )
+    expect run_command("log dives {options}").exit_code == 2
+  })
+}

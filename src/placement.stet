@@ -22,3 +22,22 @@ pub fn Placement.latest(self) -> Int? {
     :unplaced(_, latest) => latest
   }
 }
+
+pub fn Placement.status(self) -> Str {
+  match self {
+    :timed(_, _, _) => "timed"
+    :bounded(_, _) => "bounded"
+    :unplaced(_, _) => "unplaced"
+  }
+}
+
+// The same in whole seconds, with the limits rounded outward.
+pub fn Placement.in_seconds(self) -> Placement {
+  match self {
+    :timed(time, earliest, latest) =>
+      :timed((time + 500).floor_div(1000), earliest.floor_div(1000), latest.ceil_div(1000))
+    :bounded(earliest, latest) => :bounded(earliest.floor_div(1000), latest.ceil_div(1000))
+    :unplaced(earliest, latest) =>
+      :unplaced(earliest.map(ms => ms.floor_div(1000)), latest.map(ms => ms.ceil_div(1000)))
+  }
+}

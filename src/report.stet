@@ -1,10 +1,13 @@
 // The words and tables that the commands print.
-import time
 import unicode
+import zone { Zone }
 import ./fixes { Conflict }
 import ./journal { Journal, Verdict }
+import ./rates { Rate }
+import ./search { PlacedDive }
+import ./time_text
 
-fn utc_text(ms: Int) -> Text { time.format_ms(Moment.from_ms(ms)).replace(".000Z", "Z") }
+fn utc_text(ms: Int) -> Text { time_text.utc(ms).replace(".000Z", "Z") }
 
 // What a command that changes the store has to tell.
 pub type Outcome =
@@ -69,4 +72,19 @@ fn describe_conflict(conflict: Conflict, other: Str) -> Text {
     :too_late(ticks) =>
       "too much time for the {ticks.with_noun("tick", "ticks")} between it and {other}"
   }
+}
+
+pub fn dives_table(dives: [PlacedDive], rate: Rate, local: Zone) -> Text {
+  var rows: List<List<Text>> = [["DIVE", "LENGTH", "DEPTH", "STATUS", "START"]]
+  for placed in dives {
+    rows.push([
+      "{placed.dive.first}",
+      time_text.length(placed.length(rate)),
+      "{placed.dive.max_depth.text().without_trailing_zeros()} m",
+      placed.start.status(),
+      time_text.placement(placed.start, local),
+    ])
+  }
+
+  unicode.format_table(rows, [:left, :right, :right])
 }

@@ -5,6 +5,7 @@
 //   fixes/N       one entry of the journal
 import bytes { Bytes }
 import io
+import ./dives { Dive, Finder }
 import ./journal { Entry, Journal, Review }
 import ./odometer { Odometer }
 import ./rates { Rate }
@@ -123,6 +124,16 @@ pub fn Store.record(edit self, entry: Entry) {
 }
 
 fn Stored.file(self) -> Text { sealed.name_in(segment_series, @file_number) }
+
+// This needs only the segments' index, and reads no readings.
+pub fn Store.dives(self) -> List<Dive> {
+  var finder = Finder(@journal.rate.ticks_per_second)
+  for Stored { segment, .. } in @segments {
+    finder.add_segment(segment.first, segment.last, segment.dives)
+  }
+
+  finder.dives
+}
 
 pub fn Store.readings_in(self, stored: Stored) -> List<Reading> {
   block = sealed.read_block(@folder, stored.file(), stored.block_at, stored.segment.size)

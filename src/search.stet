@@ -1,0 +1,55 @@
+// Finds the dives that may have happened in a period.
+import time
+import zone { Zone }
+import ./dives { Dive }
+import ./placement { Placement }
+import ./rates { Rate }
+import ./timeline { Timeline }
+
+// Milliseconds since 1970, including `from` but not `until`. None means that there's no limit.
+pub data Period { from: Int?, until: Int? }
+
+// The days from `first` to `last`, including both.
+pub fn Period.of_days(first: time.Date?, last: time.Date?, local: Zone) -> Period {
+  Period {
+    from: first.map(day => Int(local.start_of_day(day).ms())),
+    until: last?.plus_days(1).map(day => Int(local.start_of_day(day).ms())),
+  }
+}
+
+pub data PlacedDive { dive: Dive, start: Placement, end: Placement }
+
+// In milliseconds. It's corrected for drift if the dive is timed.
+pub fn PlacedDive.length(self, rate: Rate) -> Int {
+  if (@start.time(), @end.time()) is (some(start), some(end)) { return end - start }
+  rate.elapsed(@dive.last.tick - @dive.first.tick)
+}
+
+// A dive is only left out if its limits rule the period out, so one with no limits is always found.
+fn Period.may_overlap(self, start: Placement, end: Placement) -> Bool {
+  if @until is some(until) and start.earliest() is some(earliest) and earliest >= until {
+    return false
+  }
+
+  if @from is some(from) and end.latest() is some(latest) and latest < from { return false }
+  true
+}
+
+pub fn dives_in(period: Period, dives: [Dive], timeline: Timeline) -> List<PlacedDive> {
+  dives
+    .map(dive => PlacedDive {
+      dive,
+      start: timeline.place(dive.first),
+      end: timeline.place(dive.last),
+    })
+    .filter(placed => period.may_overlap(placed.start, placed.end))
+}
+
+test "a period includes its first instant and not its last" {
+  period = Period { from: 100, until: 200 }
+  expect period.may_overlap(:bounded(0, 50), :bounded(50, 100))
+  expect not period.may_overlap(:bounded(0, 49), :bounded(50, 99))
+  expect period.may_overlap(:unplaced(199, none), :unplaced(300, none))
+  expect not period.may_overlap(:unplaced(200, none), :unplaced(300, none))
+  expect period.may_overlap(:unplaced(none, none), :unplaced(none, none))
+}

@@ -1,0 +1,56 @@
+// Writes times for people. Limits are rounded outward, so a range never claims more than is known.
+import time
+import zone { Zone }
+import ./placement { Placement }
+
+pub fn utc(ms: Int) -> Text { beyond_calendar(ms) else time.format_ms(Moment.from_ms(ms)) }
+
+// Enough ticks can take a time out of the years that can be written.
+fn beyond_calendar(ms: Int) -> Text? {
+  if ms < time.min_millis {
+    "before-0000"
+  } else if ms > time.max_millis {
+    "after-9999"
+  } else {
+    none
+  }
+}
+
+fn local_second(seconds: Int, local: Zone) -> Text {
+  ms = seconds * 1000
+  if beyond_calendar(ms) is some(text) { return text }
+
+  moment = Moment.from_ms(ms)
+  offset = local.offset_at(moment)
+  beyond_calendar(ms + offset.seconds * 1000)
+    else offset.format(if offset.seconds == 0 { "%FT%TZ" } else { "%FT%T%:z" }, moment)
+}
+
+// Such as 0:04:05, to the nearest second.
+pub fn length(ms: Int) -> Text {
+  seconds = (ms + 500) / 1000
+  "{seconds / 3600}:{(seconds / 60 % 60).zero_pad(2)}:{(seconds % 60).zero_pad(2)}"
+}
+
+pub fn placement(placed: Placement, local: Zone) -> Text {
+  match placed.in_seconds() {
+    :timed(best, earliest, latest) =>
+      "{local_second(best, local)} ±{max(best - earliest, latest - best)}s"
+    :bounded(earliest, latest) =>
+      "between {local_second(earliest, local)} and {local_second(latest, local)}"
+    :unplaced(some(earliest), _) => "not before {local_second(earliest, local)}"
+    :unplaced(_, some(latest)) => "not after {local_second(latest, local)}"
+    :unplaced(none, none) => "unknown"
+  }
+}
+
+test "limits are rounded outward" {
+  local = Zone.new_utc()
+  expect placement(:timed(10_400, 7_900, 12_500), local) == "1970-01-01T00:00:10Z ±3s"
+  expect placement(:bounded(-1, 1), local)
+    == "between 1969-12-31T23:59:59Z and 1970-01-01T00:00:01Z"
+  expect placement(:unplaced(none, 1), local) == "not after 1970-01-01T00:00:01Z"
+  expect placement(:unplaced(time.max_millis + 1, none), local) == "not before after-9999"
+  expect utc(time.min_millis - 1) == "before-0000"
+  expect length(3_844_500) == "1:04:05"
+}
