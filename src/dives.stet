@@ -60,3 +60,7 @@ pub fn find(readings: [Reading], ticks_per_second: TicksPerSecond) -> List<Dive>
   for reading in readings { finder.add_reading(reading) }
   finder.dives
 }
+
+pub fn Dive.has(self, stamp: Stamp) -> Bool {
+  not stamp.is_before(@first) and not @last.is_before(stamp)
+}

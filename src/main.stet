@@ -33,7 +33,9 @@ type Command =
   | tolerance(ppm: Tolerance)           // change how far the clock may drift
   | fixes                               // list the fixes, and why any is set aside
   | dives(Search)                       // list the dives that may have happened on some dates
-  | readings                            // print the readings as CSV
+  | clock(Display)                      // show how each power-on maps to real time
+  | readings(Export)                    // print the readings and their times as CSV
+  | verify                              // check every byte of the store
 
 type FixMoment = Moment
   where time.min_millis <= it.ms() <= time.max_millis, "must be in the years 0 to 9999"
@@ -52,10 +54,21 @@ data Search {
   where on is none or (from is none and to is none), "--on can't be used with --from or --to",
     not (from is some(first) and to is some(last) and last < first), "--from is after --to"
 
+data Display {
+  zone: ZoneName = "UTC",  // the time zone of the times
+}
+
+data Export {
+  dive: Stamp?,  // only the dive that has this POWER_ON:TICK
+}
+
 type ZoneName = Text where tzdata.load(it) is not none, "must be a name such as Australia/Hobart"
 
 Options is cli.Cli { store as "STORE", command as "COMMAND" }
 Init is cli.Cli { tolerance as "--tolerance PPM" }
+
+Display is cli.Cli { zone as "--zone NAME" }
+Export is cli.Cli { dive as "--dive STAMP" }
 
 Search is cli.Cli {
   on as "--on DATE", from as "--from DATE", to as "--to DATE", zone as "--zone NAME"
@@ -77,7 +90,9 @@ fn run(dir: Path, command: Command) {
     :tolerance(ppm) => record(dir, :set_tolerance(ppm), :tolerance)
     :fixes => print_fixes(dir)
     :dives(wanted) => print_dives(dir, wanted)
-    :readings => print_readings(dir)
+    :clock(display) => print_clock(dir, load_zone(display.zone))
+    :readings(export) => print_readings(dir, export.dive)
+    :verify => verify(dir)
   }
 }
 
@@ -139,22 +154,46 @@ fn print_dives(dir: Path, wanted: Search) {
   io.with_stdout(print => print(report.dives_table(found, log.journal.rate, local)))
 }
 
-fn print_readings(dir: Path) {
+fn print_clock(dir: Path, local: Zone) {
+  timeline = Store.open(dir).review().timeline
+  io.with_stdout(print => print(report.clock_table(timeline, local)))
+}
+
+fn print_readings(dir: Path, in_dive: Stamp?) {
   log = Store.open(dir)
+  timeline = log.review().timeline
+  dive = if in_dive is some(stamp) { some(log.dive_at(stamp)) } else { none }
   io.with_stdout(print => {
-    print("power_on,tick,depth_m\n")
+    print(report.readings_header)
     for stored in log.segments {
+      if dive is some(wanted) and not stored.segment.overlaps(wanted.first, wanted.last) {
+        continue
+      }
+
       for reading in log.readings_in(stored) {
-        print("{reading.stamp.power_on},{reading.stamp.tick},{reading.depth}\n")
+        if dive is some(wanted) and not wanted.has(reading.stamp) { continue }
+        print(report.reading_row(reading, timeline.place(reading.stamp)))
       }
     }
   })
+}
+
+// Opening the store checks everything but the segments' blocks.
+fn verify(dir: Path) {
+  log = Store.open(dir)
+  var count = 0
+  for stored in log.segments { count += log.readings_in(stored).size }
+  fixes = log.journal.filed.size
+  Console.print(
+    "{count.with_noun("reading", "readings")} and {fixes.with_noun("fix", "fixes")} are intact"
+  )
 }
 
 fn describe_refusal(refusal: store.Refusal) -> Text {
   match refusal {
     :not_a_store => "there's no store in that folder. Make one with init"
     :already_made(rate) => "that store was already made, with --ticks-per-second {rate.ticks_per_second} --tolerance {rate.tolerance}"
+    :no_dive(stamp) => "there's no dive at {stamp}"
     :changes_reading(stamp) => "the reading at {stamp} is already sealed with another depth"
     :inside_segment(stamp) => "the reading at {stamp} is new, but falls inside a sealed segment"
   }

@@ -228,3 +228,71 @@ test "days can be the diver's own" with scenarios {
     expect run_command("log dives {options}").exit_code == 2
   })
 }
+
+test "clock shows the mapping of each power-on" with scenarios {
+  with_season(() => {
+    _ = ok("fix 6:60 2027-01-06T00:01:00Z")
+    expect ok("clock") == """
+      POWER-ON  TICKS  FIXES  DRIFT          STATUS   START
+      1          2000      2  5000 ppm slow  timed    2027-01-01T22:00:00Z ±2s
+      2          2000      0  unknown        bounded  between 2027-01-01T22:33:28Z and 2027-01-04T23:07:02Z
+      3          2000      1  unknown        timed    2027-01-04T23:40:00Z ±2s
+      4          2000      0  unknown        bounded  between 2027-01-05T00:12:58Z and 2027-01-05T23:27:03Z
+      6             0      1  unknown        timed    2027-01-06T00:00:00Z ±3s
+
+      """
+  })
+}
+
+test "a reading only has a time if its power-on has a fix" with scenarios {
+  with_season(() => {
+    expect ok("readings --dive 1:1200") == """
+      power_on,tick,depth_m,status,time,earliest,latest
+      1,1000,2.000,timed,2027-01-01T22:16:45.000Z,2027-01-01T22:16:38.000Z,2027-01-01T22:16:52.000Z
+      1,1200,7.500,timed,2027-01-01T22:20:06.000Z,2027-01-01T22:20:00.000Z,2027-01-01T22:20:14.000Z
+      1,1400,3.000,timed,2027-01-01T22:23:27.000Z,2027-01-01T22:23:22.000Z,2027-01-01T22:23:36.000Z
+
+      """
+    rows = ok("readings").lines().map(line => "{line}")
+    expect rows[6] == "2,0,0.000,bounded,,2027-01-01T22:33:28.000Z,2027-01-04T23:07:02.000Z"
+    expect rows[16] == "4,0,0.000,unplaced,,2027-01-05T00:12:58.000Z,"
+    expect run_command("log readings --dive 1:0") == failed(1, "there's no dive at 1:0")
+  })
+}
+
+table StoreFile | name: Str {
+  logger        | "logger"
+  segments      | "segments/00000003"
+  fixes         | "fixes/00000002"
+}
+
+test "a damaged byte is reported, and never changes an answer" (
+  file: StoreFile,
+  position: u16,
+  bit: u8,
+) with scenarios {
+  with_season(() => {
+    expect ok("verify") == "20 readings and 3 fixes are intact\n"
+    dives = ok("dives")
+    readings = ok("readings")
+    var contents = scenarios.read_file_bytes("log/{file.name}") else panic("the store has it")
+    contents[Int(position) % contents.size] ^= 1 << (bit % 8)
+    scenarios.write_file("log/{file.name}", contents)
+
+    checked = run_command("log verify")
+    expect checked.exit_code == 3 and checked.stderr.contains("damaged: {file.name} ")
+
+    // A search doesn't read the blocks, and an export stops at the one that's damaged.
+    searched = run_command("log dives")
+    expect searched == checked or searched == CommandResult { stdout: dives }
+    exported = run_command("log readings")
+    expect exported.exit_code == 3 and readings.starts_with(exported.stdout)
+  })
+}
+
+test "a lost file is reported" (file: StoreFile) with scenarios {
+  with_season(() => {
+    scenarios.remove_file("log/{file.name}")
+    expect run_command("log dives") == failed(3, "the store is damaged: {file.name} is missing")
+  })
+}

@@ -3,9 +3,13 @@ import unicode
 import zone { Zone }
 import ./fixes { Conflict }
 import ./journal { Journal, Verdict }
-import ./rates { Rate }
+import ./placement { Placement }
+import ./rates { Drift, Rate }
+import ./readings { Reading }
 import ./search { PlacedDive }
+import ./stamps { Stamp }
 import ./time_text
+import ./timeline { Timeline }
 
 fn utc_text(ms: Int) -> Text { time_text.utc(ms).replace(".000Z", "Z") }
 
@@ -88,3 +92,43 @@ pub fn dives_table(dives: [PlacedDive], rate: Rate, local: Zone) -> Text {
 
   unicode.format_table(rows, [:left, :right, :right])
 }
+
+// A row for each power-on that has a reading or a fix in use.
+pub fn clock_table(timeline: Timeline, local: Zone) -> Text {
+  var power_ons = timeline.odometer.power_ons() + timeline.fixes.map(fix => fix.stamp.power_on)
+  power_ons.sort()
+  power_ons.dedup()
+
+  var rows: List<List<Text>> = [["POWER-ON", "TICKS", "FIXES", "DRIFT", "STATUS", "START"]]
+  for power_on in power_ons {
+    start = timeline.place(Stamp { power_on, tick: 0 })
+    rows.push([
+      "{power_on}",
+      "{timeline.odometer.length(power_on)}",
+      "{timeline.fixes_in(power_on).size}",
+      describe_drift(timeline.drift(power_on)),
+      start.status(),
+      time_text.placement(start, local),
+    ])
+  }
+
+  unicode.format_table(rows, [:left, :right, :right])
+}
+
+fn describe_drift(measured: Drift?) -> Text {
+  drift = measured else return "unknown"
+  if drift == 0 {
+    "none seen"
+  } else {
+    "{drift.abs()} ppm {if drift > 0 { "slow" } else { "fast" }}"
+  }
+}
+
+pub const readings_header = "power_on,tick,depth_m,status,time,earliest,latest\n"
+
+pub fn reading_row(reading: Reading, placed: Placement) -> Text {
+  times = "{time_cell(placed.time())},{time_cell(placed.earliest())},{time_cell(placed.latest())}"
+  "{reading.stamp.power_on},{reading.stamp.tick},{reading.depth},{placed.status()},{times}\n"
+}
+
+fn time_cell(ms: Int?) -> Text { ms.map(known => time_text.utc(known)) else "" }

@@ -18,7 +18,12 @@ const logger_file = "logger"
 const segment_series = "segments"
 const fix_series = "fixes"
 
-pub type Refusal = not_a_store | already_made(Rate) | changes_reading(Stamp) | inside_segment(Stamp)
+pub type Refusal =
+  | not_a_store
+  | already_made(Rate)
+  | changes_reading(Stamp)
+  | inside_segment(Stamp)
+  | no_dive(Stamp)
 
 // The head of a file in segments/. The segments' blocks follow it in the same order.
 data SegmentIndex { segments: List<Segment> }
@@ -72,7 +77,9 @@ pub fn Store.open_to_change(dir: Path) -> Store {
 }
 
 fn load(take folder: io.Folder, take lock: io.Lock?) -> Store {
-  if not folder.exists(logger_file) { fail Refusal.not_a_store }
+  if not folder.exists(logger_file) and not folder.exists(sealed.name_in(segment_series, 1)) {
+    fail Refusal.not_a_store
+  }
 
   rate = sealed.read_head<Rate>(folder, logger_file).value
   var store = Store { folder, lock, journal: Journal(rate) }
@@ -133,6 +140,10 @@ pub fn Store.dives(self) -> List<Dive> {
   }
 
   finder.dives
+}
+
+pub fn Store.dive_at(self, stamp: Stamp) -> Dive {
+  @dives().first_where(dive => dive.has(stamp)) else fail Refusal.no_dive(stamp)
 }
 
 pub fn Store.readings_in(self, stored: Stored) -> List<Reading> {
