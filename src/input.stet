@@ -11,6 +11,7 @@ pub table Problem | message: LogLine {
   stamp           | "the power-on must be a whole number under 2^32, and the tick one up to 10^15"
   depth           | "the depth must be in meters, within 11000 of 0 and with at most 3 decimal places"
   order           | "this reading doesn't come after the one before it"
+  cut_short       | "it has no line ending, so the download may have been cut short"
 }
 
 pub data BadLine { number: Int, problem: Problem }
@@ -22,6 +23,11 @@ pub fn parse_readings(text: [u8]) -> List<Reading> {
     if readings.last() is some(last) and not last.stamp.is_before(stamp) { fail Problem.order }
     readings.push(Reading { stamp, depth })
   })
+
+  // A depth of 12.5 that's cut to 1 still parses, and would be sealed for good.
+  if not text.is_empty() and not text.ends_with("\n") {
+    fail BadLine { number: text.split('\n').count(), problem: :cut_short }
+  }
 
   readings
 }

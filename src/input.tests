@@ -1,7 +1,7 @@
 import ./helpers { fix_at, reading_at }
 
 test "reads rows, and skips a header and blank lines" {
-  expect parse_readings("\u{feff}power_on,tick,depth_m\r\n1,0,-0.02\r\n\r\n1, 5, 3\n2,0,12.125")
+  expect parse_readings("\u{feff}power_on,tick,depth_m\r\n1,0,-0.02\r\n\r\n1, 5, 3\n2,0,12.125\n")
     == [reading_at("1:0", -0.02), reading_at("1:5", 3), reading_at("2:0", 12.125)]
   expect parse_readings("") == []
 }
@@ -25,4 +25,8 @@ test "fixes may come in any order, and each time needs an offset" {
   expect parse_fixes("power_on,tick,time\n2,0,1970-01-01T11:00:09+11:00\n1,7,1970-01-01T00:00:01Z")
     == [fix_at("2:0", 9), fix_at("1:7", 1)]
   expect parse_fixes("1,7,2027-01-05T09:30:00") fails BadLine { number: 1, problem: :time }
+}
+
+test "a download that stops inside a line is refused" {
+  expect parse_readings("2,5,12.5\n2,6,1") fails BadLine { number: 2, problem: :cut_short }
 }

@@ -115,7 +115,7 @@ test "new readings or a new tolerance can change which fixes are used" with scen
       fix 3: set aside: too much time for the 100 ticks between it and {first_fix}
 
       """
-    expect ok("seal", "2,300,0") == """
+    expect ok("seal", "2,300,0\n") == """
       sealed 1 reading, 0 already stored
       fix 4: set aside: too little time for the 400 ticks between it and {first_fix}
 
