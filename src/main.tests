@@ -233,6 +233,7 @@ test "clock shows the mapping of each power-on" with scenarios {
   with_season(() => {
     _ = ok("fix 6:60 2027-01-06T00:01:00Z")
     expect ok("clock") == """
+      1 tick a second, give or take 10000 ppm
       POWER-ON  TICKS  FIXES  DRIFT          STATUS   START
       1          2000      2  5000 ppm slow  timed    2027-01-01T22:00:00Z ±2s
       2          2000      0  unknown        bounded  between 2027-01-01T22:33:28Z and 2027-01-04T23:07:02Z

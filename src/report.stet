@@ -112,7 +112,9 @@ pub fn clock_table(timeline: Timeline, local: Zone) -> Text {
     ])
   }
 
-  unicode.format_table(rows, [:left, :right, :right])
+  ticks = timeline.rate.ticks_per_second.with_noun("tick", "ticks")
+  heading = "{ticks} a second, give or take {timeline.rate.tolerance} ppm"
+  "{heading}\n{unicode.format_table(rows, [:left, :right, :right])}"
 }
 
 fn describe_drift(measured: Drift?) -> Text {
