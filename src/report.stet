@@ -24,9 +24,9 @@ pub type Outcome =
 pub fn change(outcome: Outcome, journal: Journal, before: [Verdict], after: [Verdict]) -> Text {
   var text: Text = match outcome {
     :sealed(added, repeated) =>
-      "sealed {added.with_noun("reading", "readings")}, {repeated} already stored\n"
+      "sealed {added.with_noun("reading", "readings")}, {repeated.with_commas()} already stored\n"
     :added_fixes(added, repeated) =>
-      "added {added.with_noun("fix", "fixes")}, {repeated} already stored\n"
+      "added {added.with_noun("fix", "fixes")}, {repeated.with_commas()} already stored\n"
     :fix(number) => verdict_line(journal, number, after[number - 1])
     :tolerance => "the tolerance is {journal.rate.tolerance} parts per million\n"
   }

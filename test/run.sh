@@ -1,7 +1,42 @@
 #!/bin/sh
-# Runs the built program, $PROGRAM, on a real disk. It starts in an empty folder.
+# Runs the built program, $PROGRAM, on a real disk, with a lifetime of diving: 1,000 power-ons,
+# 5 million readings, 50,000 dives and 25,000 fixes. It starts in an empty folder.
 set -eu
 
+expect_equal() {
+  [ "$1" = "$2" ] || { echo "expected '$2', but got '$1'"; exit 1; }
+}
+
+# Each power-on has a day to itself, and 50 dives. Only the odd ones get fixes.
+awk 'BEGIN {
+  for (p = 1; p <= 1000; p++)
+    for (t = 0; t < 5000; t++) printf "%d,%d,%.3f\n", p, t, (t % 100 < 40 ? 0 : t % 100 / 8)
+}' > readings.csv
+awk 'BEGIN {
+  for (p = 1; p <= 1000; p += 2)
+    for (t = 0; t < 5000; t += 100)
+      printf "%d,%d,%d-01-%02dT%02d:%02d:%02dZ\n",
+        p, t, 2000 + p / 25, p % 25 + 1, t / 3600, t / 60 % 60, t % 60
+}' > fixes.csv
+
 "$PROGRAM" log init
-test -f log/logger
-"$PROGRAM" --help | grep -q usage
+expect_equal "$("$PROGRAM" log seal readings.csv)" "sealed 5,000,000 readings, 0 already stored"
+expect_equal "$("$PROGRAM" log seal < readings.csv)" "sealed 0 readings, 5,000,000 already stored"
+segments=$(cksum log/segments/*)
+
+expect_equal "$("$PROGRAM" log dives --on 2000-01-02 | grep -c unplaced)" 50000
+expect_equal "$("$PROGRAM" log add-fixes fixes.csv)" "added 25,000 fixes, 0 already stored"
+expect_equal "$("$PROGRAM" log fixes | grep -c 'in use')" 25000
+expect_equal "$("$PROGRAM" log clock | grep -c bounded)" 499
+"$PROGRAM" log dives --on 2000-01-04 > found
+expect_equal "$(grep -c timed found) $(grep -c unplaced found)" "50 0"
+
+# Several runs at once each get their turn.
+for number in 1 2 3 4 5 6 7 8; do "$PROGRAM" log withdraw $number > /dev/null & done
+wait
+expect_equal "$("$PROGRAM" log fixes | grep -c withdrawn)" 8
+
+# The fixes changed no byte of the segments, and the readings come back as they went in.
+expect_equal "$(cksum log/segments/*)" "$segments"
+"$PROGRAM" log readings | tail -n +2 | cut -d, -f1-3 | cmp - readings.csv
+expect_equal "$("$PROGRAM" log verify)" "5,000,000 readings and 25,000 fixes are intact"
