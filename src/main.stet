@@ -17,6 +17,18 @@ import ./search { Period }
 import ./stamps { Stamp }
 import ./store { Store }
 
+// No file is ever changed, renamed or removed. The only write is a save under a name that's free.
+claim never uses files except [
+  files.read,
+  io.Folder.open_or_create,
+  io.Folder.open_to_edit,
+  io.Folder.lock,
+  io.Folder.make_folders,
+  io.Folder.save_new,
+  io.Folder.sync,
+  io.Folder.sync_all,
+]
+
 // Stores a depth logger's readings by their ticks, and works out real times from clock fixes.
 data Options {
   store: cli.File,  // the store's folder

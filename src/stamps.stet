@@ -31,6 +31,8 @@ pub fn Stamp.parse(power_on: [u8], tick: [u8]) -> Stamp? {
 }
 
 pub fn Stamp.is_before(self, other: Stamp) -> Bool {
+  claim result == ((@power_on, @tick) < (other.power_on, other.tick))
+
   @power_on < other.power_on or (@power_on == other.power_on and @tick < other.tick)
 }
 

@@ -11,6 +11,12 @@ pub type Timeline {
   pub readonly rate: Rate,
   pub readonly fixes: List<Fix> = [],  // These are in the order of their stamps.
 }
+  // Time never runs backward from one fix in use to another.
+  claim every j in 0..@fixes.size {
+    every i in 0..j {
+      @fixes[i].stamp.is_before(@fixes[j].stamp) and @fixes[i].time <= @fixes[j].time
+    }
+  }
 
 // Why a fix was set aside. `other` is the fix in use that it can't be reconciled with.
 pub data Objection { other: Fix, conflict: Conflict }
@@ -19,6 +25,17 @@ pub fn Timeline.new(take odometer: Odometer, rate: Rate) -> Timeline { Timeline 
 
 // Puts a fix to use, unless it conflicts with one of its neighbors.
 pub fn Timeline.offer(edit self, fix: Fix) -> Objection? {
+  claim identical(self, Timeline { ..old self, fixes: @fixes })
+  claim if result is some(objection) {
+    @fixes == old @fixes
+      and @fixes.has(objection.other)
+      and @conflict_between(fix, objection.other) == objection.conflict
+  } else {
+    every other: Fix {
+      @fixes.has(other) == (other == fix or (old @fixes).has(other))
+    }
+  }
+
   index = @count_up_to(fix.stamp)
   if @fixes.get(index - 1) is some(other)
       and fixes.conflict(other, fix, @odometer, @rate) is some(conflict) {
@@ -34,8 +51,19 @@ pub fn Timeline.offer(edit self, fix: Fix) -> Objection? {
   none
 }
 
+spec fn Timeline.conflict_between(self, a: Fix, b: Fix) -> Conflict? {
+  if a.stamp.is_before(b.stamp) {
+    fixes.conflict(a, b, @odometer, @rate)
+  } else {
+    fixes.conflict(b, a, @odometer, @rate)
+  }
+}
+
 // The number of fixes in use at or before a stamp.
 fn Timeline.count_up_to(self, stamp: Stamp) -> Size {
+  claim result <= @fixes.size
+  claim every i in 0..@fixes.size { (i >= result) == stamp.is_before(@fixes[i].stamp) }
+
   @fixes.partition_point(fix => not stamp.is_before(fix.stamp))
 }
 
@@ -63,6 +91,13 @@ data Neighbor { time: FixTime, ticks: Ticks, is_same_power_on: Bool }
 // Says when a stamp happened. The stamp can't be later than its power-on's last reading.
 pub fn Timeline.place(self, stamp: Stamp) -> Placement {
   require stamp.tick <= @odometer.length(stamp.power_on)
+
+  // An exact time needs a fix in the stamp's own power-on, and a range needs one on each side.
+  claim (result is :timed(_, _, _)) == any fix in @fixes { fix.stamp.power_on == stamp.power_on }
+  claim (result.earliest() is not none)
+    == any fix in @fixes { fix.stamp.power_on <= stamp.power_on }
+  claim (result.latest() is not none) == any fix in @fixes { fix.stamp.power_on >= stamp.power_on }
+  claim if result is :unplaced(earliest, latest) { earliest is none or latest is none }
 
   index = @count_up_to(stamp)
   before = @fixes.get(index - 1).map(fix => Neighbor {
