@@ -25,6 +25,7 @@ pub type Conflict =
 
 pub fn conflict(earlier: Fix, later: Fix, odometer: Odometer, rate: Rate) -> Conflict? {
   require not later.stamp.is_before(earlier.stamp)
+  claim never panics
 
   if earlier.stamp == later.stamp { return :same_tick }
 

@@ -6,6 +6,11 @@ import ./stamps { PowerOn, Stamp, Tick, max_ticks }
 data Lap { power_on: PowerOn, total: Tick }
 
 pub type Odometer { laps: List<Lap> = [] }
+  claim every j in 0..@laps.size {
+    every i in 0..j {
+      @laps[i].power_on < @laps[j].power_on and @laps[i].total <= @laps[j].total
+    }
+  }
 
 pub type Ticks = Int where 0 <= it <= 2 * max_ticks
 
@@ -14,14 +19,26 @@ pub data TooManyTicks {}
 
 // `ends` are stamps in the logger's order, and include the last reading of each power-on.
 pub fn Odometer.new(ends: [Stamp]) -> Odometer {
-  var odometer = Odometer {}, total: Tick = 0
-  for stamps in ends.chunks_by(stamp => stamp.power_on) {
-    last = stamps[stamps.size - 1]
-    total = Tick.of(total + last.tick) else fail TooManyTicks {}
-    odometer.laps.push(Lap { power_on: last.power_on, total })
+  require every i in 1..ends.size { ends[i - 1].power_on <= ends[i].power_on }
+
+  var laps = List<Lap>(), total: Tick = 0
+  for index, end in ends {
+    invariant every lap in laps {
+      lap.total <= total and (index == ends.size or lap.power_on < ends[index].power_on)
+    }
+
+    invariant every j in 0..laps.size {
+      every i in 0..j {
+        laps[i].power_on < laps[j].power_on and laps[i].total <= laps[j].total
+      }
+    }
+
+    if ends.get(index + 1)?.power_on == end.power_on { continue }
+    total = Tick.of(total + end.tick) else fail TooManyTicks {}
+    laps.push(Lap { power_on: end.power_on, total })
   }
 
-  odometer
+  Odometer { laps }
 }
 
 // The power-ons that have readings, in order.
@@ -29,18 +46,30 @@ pub fn Odometer.power_ons(self) -> List<PowerOn> { @laps.map(lap => lap.power_on
 
 // The ticks run in all the power-ons whose numbers are lower than this.
 fn Odometer.ticks_before(self, power_on: Int) -> Tick {
+  claim never panics
+  claim every lap in @laps {
+    if lap.power_on < power_on { lap.total <= result }
+  }
+
+  claim result == 0 or any lap in @laps { lap.power_on < power_on and lap.total == result }
+
   earlier = @laps.partition_point(lap => lap.power_on < power_on)
   if earlier == 0 { 0 } else { @laps[earlier - 1].total }
 }
 
 // The tick of a power-on's last reading, or 0 if it has none.
 pub fn Odometer.length(self, power_on: PowerOn) -> Tick {
+  claim never panics
+
   @ticks_before(power_on + 1) - @ticks_before(power_on)
 }
+
+pub fn Odometer.has_reached(self, stamp: Stamp) -> Bool { stamp.tick <= @length(stamp.power_on) }
 
 // The ticks that are known to have passed from one stamp to a later one.
 pub fn Odometer.ticks_between(self, from: Stamp, to: Stamp) -> Ticks {
   require not to.is_before(from)
+  claim never panics
 
   if from.power_on == to.power_on { return to.tick - from.tick }
 
@@ -48,4 +77,10 @@ pub fn Odometer.ticks_between(self, from: Stamp, to: Stamp) -> Ticks {
   rest_of_first = max(@length(from.power_on) - from.tick, 0)
   whole_power_ons = @ticks_before(to.power_on) - @ticks_before(from.power_on + 1)
   rest_of_first + whole_power_ons + to.tick
+}
+
+pub proof fn ticks_add_up(odometer: Odometer, from: Stamp, via: Stamp, to: Stamp) {
+  require not via.is_before(from), not to.is_before(via), odometer.has_reached(via)
+  claim odometer.ticks_between(from, to)
+    == odometer.ticks_between(from, via) + odometer.ticks_between(via, to)
 }

@@ -31,8 +31,22 @@ pub fn Placement.status(self) -> Str {
   }
 }
 
+pub spec fn Placement.allows(self, time: Int) -> Bool {
+  (if @earliest() is some(earliest) { earliest <= time })
+    and (if @latest() is some(latest) { time <= latest })
+}
+
 // The same in whole seconds, with the limits rounded outward.
 pub fn Placement.in_seconds(self) -> Placement {
+  claim result.status() == @status()
+  claim if @earliest() is some(ms) {
+    result.earliest() is some(seconds) and ms - 1000 < seconds * 1000 <= ms
+  }
+
+  claim if @latest() is some(ms) {
+    result.latest() is some(seconds) and ms <= seconds * 1000 < ms + 1000
+  }
+
   match self {
     :timed(time, earliest, latest) =>
       :timed((time + 500).floor_div(1000), earliest.floor_div(1000), latest.ceil_div(1000))

@@ -17,6 +17,8 @@ pub type Elapsed = Int where 0 <= it <= 3_000_000_000_000_000_000
 pub type Drift = Int where -500_000 <= it <= 500_000
 
 pub fn Rate.elapsed(self, ticks: Ticks, drift: Drift = 0, rounding: Round = :floor) -> Elapsed {
+  claim never panics
+
   ticks.mul_div(1_000_000 + drift, @ticks_per_second * 1000, rounding)
     else panic("max_ticks keeps this in range")
 }
@@ -25,11 +27,37 @@ pub fn Rate.shortest(self, ticks: Ticks) -> Elapsed { @elapsed(ticks, -@toleranc
 
 pub fn Rate.longest(self, ticks: Ticks) -> Elapsed { @elapsed(ticks, @tolerance, :ceiling) }
 
+pub proof fn limits_are_safe(rate: Rate, ticks: Ticks, ms: Int) {
+  claim if ms * (rate.ticks_per_second * 1000) >= ticks * (1_000_000 - rate.tolerance) {
+    ms >= rate.shortest(ticks)
+  }
+
+  claim if ms * (rate.ticks_per_second * 1000) <= ticks * (1_000_000 + rate.tolerance) {
+    ms <= rate.longest(ticks)
+  }
+}
+
+pub proof fn limits_add_up(rate: Rate, a: Ticks, b: Ticks, both: Ticks) {
+  require both == a + b
+  claim rate.shortest(a) + rate.shortest(b) <= rate.shortest(both)
+  claim rate.longest(both) <= rate.longest(a) + rate.longest(b)
+}
+
+pub proof fn limits_are_in_order(rate: Rate, ticks: Ticks) {
+  claim rate.shortest(ticks) <= rate.longest(ticks)
+}
+
 // The drift within the tolerance that comes closest to making `ticks` take `elapsed`.
 pub fn Rate.closest_drift(self, ticks: Ticks, elapsed: Int) -> Drift {
+  claim never panics
+
   if elapsed <= @shortest(ticks) { return -@tolerance }
   if elapsed >= @longest(ticks) { return @tolerance }
 
+  proof limits_are_safe(self, ticks, elapsed)
+  prove elapsed * (@ticks_per_second * 1000) >= ticks * (1_000_000 - @tolerance)
+  prove elapsed * (@ticks_per_second * 1000) <= ticks * (1_000_000 + @tolerance)
+  prove ticks >= 1
   millionths = elapsed.mul_div(@ticks_per_second * 1000, ticks, :half_even)
     else panic("it's between the limits, which differ")
   millionths - 1_000_000

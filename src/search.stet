@@ -17,6 +17,10 @@ pub fn Period.of_days(first: time.Date?, last: time.Date?, local: Zone) -> Perio
   }
 }
 
+spec fn Period.meets(self, start: Int, end: Int) -> Bool {
+  (if @until is some(until) { start < until }) and (if @from is some(from) { from <= end })
+}
+
 pub data PlacedDive { dive: Dive, start: Placement, end: Placement }
 
 // In milliseconds. It's corrected for drift if the dive is timed.
@@ -36,6 +40,17 @@ fn Period.may_overlap(self, start: Placement, end: Placement) -> Bool {
 }
 
 pub fn dives_in(period: Period, dives: [Dive], timeline: Timeline) -> List<PlacedDive> {
+  // A dive that started before the period's end and ended after its start is never missed.
+  claim every dive in dives {
+    every start: Int, end: Int {
+      if timeline.place(dive.first).allows(start)
+          and timeline.place(dive.last).allows(end)
+          and period.meets(start, end) {
+        result.any(found => found.dive == dive)
+      }
+    }
+  }
+
   dives
     .map(dive => PlacedDive {
       dive,

@@ -1,5 +1,7 @@
 // The fixes that are in use, and the real times that they give to the logger's stamps. A timeline
 // is worked out afresh by each command, and is never stored.
+part proofs/timeline
+
 import ./fixes { Conflict, Fix, FixTime, slack }
 import ./odometer { Odometer, Ticks }
 import ./placement { Placement }
@@ -16,6 +18,9 @@ pub type Timeline {
     every i in 0..j {
       @fixes[i].stamp.is_before(@fixes[j].stamp) and @fixes[i].time <= @fixes[j].time
     }
+  }
+  claim every i in 1..@fixes.size {
+    fixes.conflict(@fixes[i - 1], @fixes[i], @odometer, @rate) is none
   }
 
 // Why a fix was set aside. `other` is the fix in use that it can't be reconciled with.
@@ -77,6 +82,8 @@ pub fn Timeline.fixes_in(self, power_on: PowerOn) -> [Fix] {
 // The drift from a power-on's first fix to its last. It's none unless there are two, and 0 if their
 // own error could explain it, since that error would be magnified far from the fixes.
 pub fn Timeline.drift(self, power_on: PowerOn) -> Drift? {
+  claim never panics
+
   [first, .., last] = @fixes_in(power_on) else return none
   ticks = last.stamp.tick - first.stamp.tick
   elapsed = last.time - first.time
@@ -90,7 +97,8 @@ data Neighbor { time: FixTime, ticks: Ticks, is_same_power_on: Bool }
 
 // Says when a stamp happened. The stamp can't be later than its power-on's last reading.
 pub fn Timeline.place(self, stamp: Stamp) -> Placement {
-  require stamp.tick <= @odometer.length(stamp.power_on)
+  require @odometer.has_reached(stamp)
+  claim never panics
 
   // An exact time needs a fix in the stamp's own power-on, and a range needs one on each side.
   claim (result is :timed(_, _, _)) == any fix in @fixes { fix.stamp.power_on == stamp.power_on }
@@ -99,24 +107,49 @@ pub fn Timeline.place(self, stamp: Stamp) -> Placement {
   claim (result.latest() is not none) == any fix in @fixes { fix.stamp.power_on >= stamp.power_on }
   claim if result is :unplaced(earliest, latest) { earliest is none or latest is none }
 
-  index = @count_up_to(stamp)
-  before = @fixes.get(index - 1).map(fix => Neighbor {
-    time: fix.time,
-    ticks: @odometer.ticks_between(fix.stamp, stamp),
-    is_same_power_on: fix.stamp.power_on == stamp.power_on,
-  })
+  proof neighbors_agree(self, stamp)
+  place_between(@before(stamp), @after(stamp), @rate, @drift(stamp.power_on) else 0)
+}
 
-  after = @fixes.get(index).map(fix => Neighbor {
-    time: fix.time,
-    ticks: @odometer.ticks_between(stamp, fix.stamp),
-    is_same_power_on: fix.stamp.power_on == stamp.power_on,
-  })
+fn Timeline.before(self, stamp: Stamp) -> Neighbor? {
+  claim never panics
 
-  earliest = earliest_time(before, after, @rate)
-  latest = latest_time(before, after, @rate)
+  fix = try @fixes.get(@count_up_to(stamp) - 1)
+  ticks = @odometer.ticks_between(fix.stamp, stamp)
+  Neighbor { time: fix.time, ticks, is_same_power_on: fix.stamp.power_on == stamp.power_on }
+}
+
+fn Timeline.after(self, stamp: Stamp) -> Neighbor? {
+  claim never panics
+
+  fix = try @fixes.get(@count_up_to(stamp))
+  ticks = @odometer.ticks_between(stamp, fix.stamp)
+  Neighbor { time: fix.time, ticks, is_same_power_on: fix.stamp.power_on == stamp.power_on }
+}
+
+// The time between two neighbors fits the ticks between them.
+spec fn agree(before: Neighbor?, after: Neighbor?, rate: Rate) -> Bool {
+  (some(from), some(to)) = (before, after) else return true
+  elapsed = to.time - from.time
+  elapsed >= 0
+    and elapsed >= rate.shortest(from.ticks) + rate.shortest(to.ticks) - slack
+    and (if from.is_same_power_on and to.is_same_power_on {
+      elapsed <= rate.longest(from.ticks) + rate.longest(to.ticks) + slack
+    })
+}
+
+fn place_between(before: Neighbor?, after: Neighbor?, rate: Rate, drift: Drift) -> Placement {
+  proved require agree(before, after, rate)
+  claim never panics
+  claim result.earliest() == earliest_time(before, after, rate)
+  claim result.latest() == latest_time(before, after, rate)
+
+  proof rates.limits_are_in_order(rate, before?.ticks else 0)
+  proof rates.limits_are_in_order(rate, after?.ticks else 0)
+  earliest = earliest_time(before, after, rate)
+  latest = latest_time(before, after, rate)
   (some(low), some(high)) = (earliest, latest) else return :unplaced(earliest, latest)
-  time =
-    best_time(before, after, @rate, @drift(stamp.power_on) else 0) else return :bounded(low, high)
+  time = best_time(before, after, rate, drift) else return :bounded(low, high)
 
   // Rounding can leave the best time a millisecond outside its limits.
   :timed(time.clamp(low, high), low, high)
