@@ -43,6 +43,12 @@ pub proof fn limits_add_up(rate: Rate, a: Ticks, b: Ticks, both: Ticks) {
   claim rate.longest(both) <= rate.longest(a) + rate.longest(b)
 }
 
+pub proof fn more_ticks_take_longer(rate: Rate, fewer: Ticks, more: Ticks, drift: Drift) {
+  require fewer <= more
+  claim rate.elapsed(fewer, drift) <= rate.elapsed(more, drift)
+  claim rate.shortest(fewer) <= rate.shortest(more) and rate.longest(fewer) <= rate.longest(more)
+}
+
 pub proof fn limits_are_in_order(rate: Rate, ticks: Ticks) {
   claim rate.shortest(ticks) <= rate.longest(ticks)
 }
