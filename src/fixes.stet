@@ -26,6 +26,8 @@ pub type Conflict =
 pub fn conflict(earlier: Fix, later: Fix, odometer: Odometer, rate: Rate) -> Conflict? {
   require not later.stamp.is_before(earlier.stamp)
   claim never panics
+  claim (result == :backward) == (earlier.stamp != later.stamp and later.time < earlier.time)
+  claim (result == :same_tick) == (earlier.stamp == later.stamp)
 
   if earlier.stamp == later.stamp { return :same_tick }
 

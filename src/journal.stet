@@ -67,6 +67,14 @@ pub data Review { timeline: Timeline, verdicts: List<Verdict> }
 
 // Judges the fixes in the order that they arrived, so a new one never displaces one that's in use.
 pub fn Journal.review(self, take odometer: Odometer) -> Review {
+  // No time rests on a withdrawn fix, and each fix that's said to be in use is.
+  claim every fix in result.timeline.fixes { @filed.has(Filed { fix, is_withdrawn: false }) }
+  claim result.verdicts.size == @filed.size
+  claim every i, filed in @filed {
+    (result.verdicts[i] is :withdrawn) == filed.is_withdrawn
+      and (if result.verdicts[i] is :in_use { result.timeline.fixes.has(filed.fix) })
+  }
+
   var timeline = Timeline(odometer, @rate), verdicts = List<Verdict>()
   for filed in @filed {
     if filed.is_withdrawn {
