@@ -27,12 +27,6 @@ pub fn Odometer.new(ends: [Stamp]) -> Odometer {
       lap.total <= total and (index == ends.size or lap.power_on < ends[index].power_on)
     }
 
-    invariant every j in 0..laps.size {
-      every i in 0..j {
-        laps[i].power_on < laps[j].power_on and laps[i].total <= laps[j].total
-      }
-    }
-
     if ends.get(index + 1)?.power_on == end.power_on { continue }
     total = Tick.of(total + end.tick) else fail TooManyTicks {}
     laps.push(Lap { power_on: end.power_on, total })

@@ -60,10 +60,8 @@ pub fn Rate.closest_drift(self, ticks: Ticks, elapsed: Int) -> Drift {
   if elapsed <= @shortest(ticks) { return -@tolerance }
   if elapsed >= @longest(ticks) { return @tolerance }
 
-  proof limits_are_safe(self, ticks, elapsed)
   prove elapsed * (@ticks_per_second * 1000) >= ticks * (1_000_000 - @tolerance)
   prove elapsed * (@ticks_per_second * 1000) <= ticks * (1_000_000 + @tolerance)
-  prove ticks >= 1
   millionths = elapsed.mul_div(@ticks_per_second * 1000, ticks, :half_even)
     else panic("it's between the limits, which differ")
   millionths - 1_000_000

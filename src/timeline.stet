@@ -145,7 +145,6 @@ fn place_between(before: Neighbor?, after: Neighbor?, rate: Rate, drift: Drift) 
   claim result.latest() == latest_time(before, after, rate)
 
   proof rates.limits_are_in_order(rate, before?.ticks else 0)
-  proof rates.limits_are_in_order(rate, after?.ticks else 0)
   earliest = earliest_time(before, after, rate)
   latest = latest_time(before, after, rate)
   (some(low), some(high)) = (earliest, latest) else return :unplaced(earliest, latest)

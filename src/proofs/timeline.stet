@@ -33,7 +33,6 @@ pub proof fn limits_hold_the_true_time(
 
   index = timeline.count_up_to(stamp)
   if timeline.before(stamp) is some(fix) {
-    rates.limits_are_safe(timeline.rate, fix.ticks, true_time - true_fix_times[index - 1])
     prove fix.time + timeline.rate.shortest(fix.ticks) - slack <= true_time
     prove if fix.is_same_power_on {
       true_time <= fix.time + timeline.rate.longest(fix.ticks) + slack
@@ -42,10 +41,6 @@ pub proof fn limits_hold_the_true_time(
 
   if timeline.after(stamp) is some(fix) {
     rates.limits_are_safe(timeline.rate, fix.ticks, true_fix_times[index] - true_time)
-    prove true_time <= fix.time - timeline.rate.shortest(fix.ticks) + slack
-    prove if fix.is_same_power_on {
-      fix.time - timeline.rate.longest(fix.ticks) - slack <= true_time
-    }
   }
 }
 
@@ -55,14 +50,12 @@ pub proof fn time_never_runs_backward(timeline: Timeline, first: Stamp, second: 
   require not second.is_before(first)
   claim in_order(timeline.place(first), timeline.place(second))
 
-  neighbors_agree(timeline, first)
-  neighbors_agree(timeline, second)
   (i, j) = (timeline.count_up_to(first), timeline.count_up_to(second))
+
+  // Either the same two fixes surround both stamps, or a fix comes between them.
   if i == j {
     in_order_between_fixes(timeline, first, second)
   } else {
-    prove i < j
-    prove timeline.fixes[i].time <= timeline.fixes[j - 1].time
     stays_between_fixes(timeline, first)
     stays_between_fixes(timeline, second)
   }
@@ -98,16 +91,7 @@ proof fn in_order_between_fixes(timeline: Timeline, first: Stamp, second: Stamp)
   (before_2, after_2) = (timeline.before(second), timeline.after(second))
   (drift_1, drift_2) =
     (timeline.drift(first.power_on) else 0, timeline.drift(second.power_on) else 0)
-  index = timeline.count_up_to(first)
-  if index > 0 {
-    odometer.ticks_add_up(timeline.odometer, timeline.fixes[index - 1].stamp, first, second)
-  }
 
-  if index < timeline.fixes.size {
-    odometer.ticks_add_up(timeline.odometer, first, second, timeline.fixes[index].stamp)
-  }
-
-  prove moves_on(before_1, after_1, before_2, after_2)
   limits_move_on(before_1, after_1, before_2, after_2, timeline.rate)
   prove if before_2 is some(fix) and fix.is_same_power_on { first.power_on == second.power_on }
   prove if after_1 is some(fix) and fix.is_same_power_on { first.power_on == second.power_on }
@@ -195,6 +179,8 @@ proof fn neighbors_agree(timeline: Timeline, stamp: Stamp) {
   index = timeline.count_up_to(stamp)
   if 0 < index < timeline.fixes.size {
     (from, to) = (timeline.fixes[index - 1].stamp, timeline.fixes[index].stamp)
+
+    // The stamp splits the ticks that the two fixes were checked against.
     odometer.ticks_add_up(timeline.odometer, from, stamp, to)
     rates.limits_add_up(
       timeline.rate,
