@@ -297,3 +297,17 @@ test "a lost file is reported" (file: StoreFile) with scenarios {
     expect run_command("log dives") == failed(3, "the store is damaged: {file.name} is missing")
   })
 }
+
+test "the largest ticks and tolerance give times beyond the calendar, and no crash" with scenarios {
+  with_tool(() => {
+    _ = ok("init --tolerance 500000")
+    _ = ok("seal", "1,0,5\n1,1000000000000000,5\n4294967295,0,5\n")
+    _ = ok(
+      "fix {each("1:0", "1:1000000000000000", "4294967295:1000000000000000")} 2027-01-01T00:00:00Z"
+    )
+    expect dives_found("--zone Pacific/Kiritimati") == "1:0 1:1000000000000000 4294967295:0"
+    expect ok("clock").lines().size == 4
+    readings = ok("readings")
+    expect readings.contains("before-0000") or readings.contains("after-9999")
+  })
+}
