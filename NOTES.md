@@ -25,3 +25,22 @@ SPEC.md is a brief, so these were decided here. The owner may want them otherwis
    that I'm shown, and a search by date never misses a dive that happened on that date.
 6. A crash or a power cut leaves all of a command's change or none of it, and a damaged file is
    reported and never read as data.
+
+## Other rules
+- Downloads may overlap and arrive in any order. One is refused whole if it gives a sealed reading
+  another depth, or has a new reading between two that were sealed in one segment.
+- A download of readings has to end with a line ending, since one that was cut short could otherwise
+  seal a wrong depth.
+- A power-on is under 2^32, the store's power-ons add up to at most 10^15 ticks, and a clock ticks
+  from 1 to 1,000,000 times a second. A depth is within 11,000 m of 0, with at most three decimals.
+- The ticks in a second are fixed when a store is made. The tolerance can be up to 50%.
+- A fix is trusted to within a second, so every range is two seconds wider at each end.
+- A fix is also set aside if it gives a tick a second time, or leaves too little time for the ticks
+  that the logger ran. So new readings can set a fix aside, and `seal` says when they do.
+- A fix may be for a power-on or a tick that has no readings yet. Its time is kept to the millisecond.
+- Adding a fix that's already stored changes nothing, even if it was withdrawn. A restored fix gets
+  back its place in the order of arrival.
+- Between two fixes of one power-on, time runs evenly. Beyond them, it runs at the drift from the
+  first to the last, unless they're within two seconds of showing none.
+- A dive's length runs from its first reading under water to its last.
+- A time outside the years 0 to 9999 is printed as `before-0000` or `after-9999`.
