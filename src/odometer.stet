@@ -1,5 +1,7 @@
 // Counts the ticks that the logger is known to have run, across all of its power-ons. It may have
 // run on after its last reading, and lain dead for any time, so these counts are lower limits.
+part proofs/odometer
+
 import ./stamps { PowerOn, Stamp, Tick, max_ticks }
 
 // `total` is the ticks run from the start of the first power-on to the end of this one.
@@ -20,6 +22,9 @@ pub data TooManyTicks {}
 // `ends` are stamps in the logger's order, and include the last reading of each power-on.
 pub fn Odometer.new(ends: [Stamp]) -> Odometer {
   require every i in 1..ends.size { ends[i - 1].power_on <= ends[i].power_on }
+  claim if succeeds {
+    every power_on: PowerOn { result.length(power_on) == last_tick(ends, power_on) }
+  }
 
   var laps = List<Lap>(), total: Tick = 0
   for index, end in ends {
@@ -27,12 +32,35 @@ pub fn Odometer.new(ends: [Stamp]) -> Odometer {
       lap.total <= total and (index == ends.size or lap.power_on < ends[index].power_on)
     }
 
+    invariant total == (laps.last()?.total else 0)
+    invariant every power_on: PowerOn {
+      lap_length(laps, power_on)
+        == if ends.get(index)?.power_on == power_on {
+          0
+        } else {
+          last_tick(ends[..index], power_on)
+        }
+    }
+
     if ends.get(index + 1)?.power_on == end.power_on { continue }
     total = Tick.of(total + end.tick) else fail TooManyTicks {}
     laps.push(Lap { power_on: end.power_on, total })
   }
 
-  Odometer { laps }
+  odometer = Odometer { laps }
+  prove every power_on: PowerOn {
+    odometer.length(power_on) == lap_length(odometer.laps, power_on)
+  } by {
+    length_is_lap_length(odometer, power_on)
+  }
+
+  odometer
+}
+
+// The tick of the last of these stamps that's in a power-on, or 0 if none is.
+pub spec fn last_tick(stamps: [Stamp], power_on: PowerOn) -> Tick {
+  last = stamps.last() else return 0
+  if last.power_on == power_on { last.tick } else { last_tick(stamps[..stamps.size - 1], power_on) }
 }
 
 // The power-ons that have readings, in order.
@@ -64,6 +92,14 @@ pub fn Odometer.has_reached(self, stamp: Stamp) -> Bool { stamp.tick <= @length(
 pub fn Odometer.ticks_between(self, from: Stamp, to: Stamp) -> Ticks {
   require not to.is_before(from)
   claim never panics
+  claim result
+    == if from.power_on == to.power_on {
+      to.tick - from.tick
+    } else {
+      max(@length(from.power_on) - from.tick, 0)
+        + @total_length(from.power_on + 1, to.power_on)
+        + to.tick
+    }
 
   if from.power_on == to.power_on { return to.tick - from.tick }
 
@@ -73,8 +109,10 @@ pub fn Odometer.ticks_between(self, from: Stamp, to: Stamp) -> Ticks {
   rest_of_first + whole_power_ons + to.tick
 }
 
-pub proof fn ticks_add_up(odometer: Odometer, from: Stamp, via: Stamp, to: Stamp) {
-  require not via.is_before(from), not to.is_before(via), odometer.has_reached(via)
-  claim odometer.ticks_between(from, to)
-    == odometer.ticks_between(from, via) + odometer.ticks_between(via, to)
+// The lengths of the power-ons from `first` up to `end`, added one at a time.
+spec fn Odometer.total_length(self, first: PowerOn, end: PowerOn) -> Int {
+  decreases end
+  claim if first <= end { result == @ticks_before(end) - @ticks_before(first) }
+
+  if end <= first { 0 } else { @total_length(first, end - 1) + @length(end - 1) }
 }
