@@ -27,14 +27,12 @@ pub fn Rate.shortest(self, ticks: Ticks) -> Elapsed { @elapsed(ticks, -@toleranc
 
 pub fn Rate.longest(self, ticks: Ticks) -> Elapsed { @elapsed(ticks, @tolerance, :ceiling) }
 
-pub proof fn limits_are_safe(rate: Rate, ticks: Ticks, ms: Int) {
-  claim if ms * (rate.ticks_per_second * 1000) >= ticks * (1_000_000 - rate.tolerance) {
-    ms >= rate.shortest(ticks)
-  }
+// A tick may be far under a millisecond, so proofs measure real time in millionths of a tick.
+pub spec fn Rate.millionths(self, ms: Int) -> Int { ms * (@ticks_per_second * 1000) }
 
-  claim if ms * (rate.ticks_per_second * 1000) <= ticks * (1_000_000 + rate.tolerance) {
-    ms <= rate.longest(ticks)
-  }
+pub proof fn limits_are_safe(rate: Rate, ticks: Ticks) {
+  claim rate.millionths(rate.shortest(ticks)) <= ticks * (1_000_000 - rate.tolerance)
+  claim rate.millionths(rate.longest(ticks)) >= ticks * (1_000_000 + rate.tolerance)
 }
 
 pub proof fn limits_add_up(rate: Rate, a: Ticks, b: Ticks, both: Ticks) {
