@@ -29,6 +29,18 @@ pub fn conflict(earlier: Fix, later: Fix, odometer: Odometer, rate: Rate) -> Con
   claim (result == :backward) == (earlier.stamp != later.stamp and later.time < earlier.time)
   claim (result == :same_tick) == (earlier.stamp == later.stamp)
 
+  // Otherwise they conflict if the clock would have had to leave its tolerance, even with each fix
+  // out by a second. The extra millisecond is for rounding.
+  spec between = odometer.ticks_between(earlier.stamp, later.stamp)
+  spec apart = later.time - earlier.time
+  claim (result is some(:too_soon(_)))
+    == (apart >= 0 and rate.millionths(apart + 2001) <= between * (1_000_000 - rate.tolerance))
+  claim (result is some(:too_late(_)))
+    == (earlier.stamp.power_on == later.stamp.power_on
+      and between > 0
+      and rate.millionths(apart - 2001) >= between * (1_000_000 + rate.tolerance))
+  claim if result is some(:too_soon(ticks) | :too_late(ticks)) { ticks == between }
+
   if earlier.stamp == later.stamp { return :same_tick }
 
   elapsed = later.time - earlier.time

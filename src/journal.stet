@@ -75,6 +75,19 @@ pub fn Journal.review(self, take odometer: Odometer) -> Review {
       and (if result.verdicts[i] is :in_use { result.timeline.fixes.has(filed.fix) })
   }
 
+  // No time rests on a fix that's set aside, and the times use this rate and these readings.
+  claim every fix in result.timeline.fixes { is_in_use(fix, @filed, result.verdicts) }
+  claim result.timeline.rate == @rate and identical(result.timeline.odometer, old odometer)
+
+  // A fix is only set aside for a conflict with an earlier one that's in use, and its reason says
+  // which conflict and which fix.
+  claim every i, verdict in result.verdicts {
+    if verdict is :set_aside(objection) {
+      is_in_use(objection.other, @filed, result.verdicts[..i])
+        and result.timeline.conflict_between(@filed[i].fix, objection.other) == objection.conflict
+    }
+  }
+
   var timeline = Timeline(odometer, @rate), verdicts = List<Verdict>()
   for filed in @filed {
     if filed.is_withdrawn {
@@ -87,4 +100,9 @@ pub fn Journal.review(self, take odometer: Odometer) -> Review {
   }
 
   Review { timeline, verdicts }
+}
+
+// Whether one of these verdicts, which are for the first of `filed`, puts a fix in use.
+spec fn is_in_use(fix: Fix, filed: [Filed], verdicts: [Verdict]) -> Bool {
+  any i in 0..verdicts.size { verdicts[i] is :in_use and filed.get(i)?.fix == fix }
 }

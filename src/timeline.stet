@@ -56,7 +56,7 @@ pub fn Timeline.offer(edit self, fix: Fix) -> Objection? {
   none
 }
 
-spec fn Timeline.conflict_between(self, a: Fix, b: Fix) -> Conflict? {
+pub spec fn Timeline.conflict_between(self, a: Fix, b: Fix) -> Conflict? {
   if a.stamp.is_before(b.stamp) {
     fixes.conflict(a, b, @odometer, @rate)
   } else {

@@ -78,6 +78,25 @@ spec fn is_within(earliest: Int?, latest: Int?, rate: Rate, instant: Instant) ->
     and (if latest is some(ms) { instant.millionths <= rate.millionths(ms) })
 }
 
+// Two fixes that are right are never blamed on the clock. They can only conflict if they're so
+// close that their own errors cross.
+pub proof fn right_fixes_agree(
+  timeline: Timeline,
+  earlier: Fix,
+  later: Fix,
+  truth: fn(Stamp) -> Instant,
+) {
+  require is_true_of(timeline, truth), earlier.stamp.is_before(later.stamp)
+  require is_right(earlier, timeline.rate, truth), is_right(later, timeline.rate, truth)
+  claim if timeline.conflict_between(earlier, later) is some(conflict) {
+    conflict is :backward
+      and truth(later.stamp).millionths - truth(earlier.stamp).millionths
+        < timeline.rate.millionths(2000)
+  }
+
+  takes_its_time(timeline, earlier.stamp, later.stamp, truth)
+}
+
 // The limits on the time between two stamps are right, however many power-ons lie between them.
 proof fn takes_its_time(timeline: Timeline, from: Stamp, to: Stamp, truth: fn(Stamp) -> Instant) {
   require is_true_of(timeline, truth), precedes_later_power_ons(from, truth), not to.is_before(from)
