@@ -4,7 +4,7 @@ import bytes { Bytes }
 import ./fixes { Fix }
 import ./odometer { Odometer }
 import ./rates { Rate, Tolerance }
-import ./timeline { Objection, Timeline }
+import ./timeline { Objection, Timeline, after_offers }
 
 // Fixes are numbered from 1 as they arrive.
 pub type Entry =
@@ -22,12 +22,21 @@ pub type Journal {
   pub readonly filed: List<Filed> = [],
   numbers: Map<Fix, Int> = Map(),
 }
+  claim every fix, number in @numbers {
+    1 <= number <= @filed.size and @filed[number - 1].fix == fix
+  }
+  claim every filed in @filed { @numbers.has(filed.fix) }
 
 pub data NoSuchFix { number: Int }
 
 pub fn Journal.new(rate: Rate) -> Journal { Journal { rate } }
 
-pub fn Journal.number_of(self, fix: Fix) -> Int? { @numbers.get(fix) }
+pub fn Journal.number_of(self, fix: Fix) -> Int? {
+  claim (result is not none) == @filed.any(filed => filed.fix == fix)
+  claim if result is some(number) { @filed.get(number - 1)?.fix == fix }
+
+  @numbers.get(fix)
+}
 
 // The part of an entry that would change something, or none. A fix that's already filed isn't added
 // again, so that loading the logger's fixes once more doesn't bring back one that was withdrawn.
@@ -44,6 +53,21 @@ pub fn Journal.new_part(self, entry: Entry) -> Entry? {
 }
 
 pub fn Journal.apply(edit self, entry: Entry) {
+  // An entry changes only what it names, so no fix is ever lost, altered or renumbered.
+  claim fails
+    == (entry is :withdraw(number) | :restore(number) and not (1 <= number <= (old @filed).size))
+  claim if succeeds {
+    @filed == match entry {
+      :add(fixes) => old @filed + fixes.map(fix => Filed { fix })
+      :withdraw(number) => marked(old @filed, number, true)
+      :restore(number) => marked(old @filed, number, false)
+      :set_tolerance(_) => old @filed
+    }
+  }
+
+  claim @rate
+    == if entry is :set_tolerance(tolerance) { Rate { ..old @rate, tolerance } } else { old @rate }
+
   match entry {
     :add(fixes) => for fix in fixes {
       @filed.push(Filed { fix })
@@ -53,6 +77,11 @@ pub fn Journal.apply(edit self, entry: Entry) {
     :restore(number) => @filed[@index_of(number)].is_withdrawn = false
     :set_tolerance(tolerance) => @rate.tolerance = tolerance
   }
+}
+
+spec fn marked(filed: [Filed], number: Int, is_withdrawn: Bool) -> [Filed] {
+  named = filed.get(number - 1) else return filed
+  filed.with_item_at(number - 1, Filed { ..named, is_withdrawn })
 }
 
 fn Journal.index_of(self, number: Int) -> Size {
@@ -88,8 +117,13 @@ pub fn Journal.review(self, take odometer: Odometer) -> Review {
     }
   }
 
+  // The fixes in use are those that there would be if the withdrawn ones had never been added.
+  claim result.timeline.fixes == after_offers(not_withdrawn(@filed), old odometer, @rate)
+
   var timeline = Timeline(odometer, @rate), verdicts = List<Verdict>()
-  for filed in @filed {
+  for index, filed in @filed {
+    invariant timeline.fixes == after_offers(not_withdrawn(@filed[..index]), old odometer, @rate)
+
     if filed.is_withdrawn {
       verdicts.push(:withdrawn)
     } else if timeline.offer(filed.fix) is some(objection) {
@@ -105,4 +139,22 @@ pub fn Journal.review(self, take odometer: Odometer) -> Review {
 // Whether one of these verdicts, which are for the first of `filed`, puts a fix in use.
 spec fn is_in_use(fix: Fix, filed: [Filed], verdicts: [Verdict]) -> Bool {
   any i in 0..verdicts.size { verdicts[i] is :in_use and filed.get(i)?.fix == fix }
+}
+
+spec fn not_withdrawn(filed: [Filed]) -> [Fix] {
+  filed.filter(item => not item.is_withdrawn).map(item => item.fix)
+}
+
+// Withdrawing a fix gives the same timeline as a journal that never had it.
+pub proof fn withdrawal_leaves_no_trace(
+  withdrawn: Journal,
+  without: Journal,
+  index: Size,
+  odometer: Odometer,
+) {
+  require withdrawn.filed.get(index)?.is_withdrawn == true
+  require without.filed == withdrawn.filed.without(index), without.rate == withdrawn.rate
+  claim identical(withdrawn.review(odometer).timeline, without.review(odometer).timeline)
+
+  prove not_withdrawn(withdrawn.filed) == not_withdrawn(without.filed)
 }

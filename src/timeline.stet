@@ -31,6 +31,7 @@ pub fn Timeline.new(take odometer: Odometer, rate: Rate) -> Timeline { Timeline 
 // Puts a fix to use, unless it conflicts with one of its neighbors.
 pub fn Timeline.offer(edit self, fix: Fix) -> Objection? {
   claim identical(self, Timeline { ..old self, fixes: @fixes })
+  claim @fixes == after_offer(old @fixes, fix, @odometer, @rate)
   claim if result is some(objection) {
     @fixes == old @fixes
       and @fixes.has(objection.other)
@@ -57,11 +58,34 @@ pub fn Timeline.offer(edit self, fix: Fix) -> Objection? {
 }
 
 pub spec fn Timeline.conflict_between(self, a: Fix, b: Fix) -> Conflict? {
+  either_way(a, b, @odometer, @rate)
+}
+
+spec fn either_way(a: Fix, b: Fix, odometer: Odometer, rate: Rate) -> Conflict? {
   if a.stamp.is_before(b.stamp) {
-    fixes.conflict(a, b, @odometer, @rate)
+    fixes.conflict(a, b, odometer, rate)
   } else {
-    fixes.conflict(b, a, @odometer, @rate)
+    fixes.conflict(b, a, odometer, rate)
   }
+}
+
+// The fixes that are in use once these have been offered in turn.
+pub spec fn after_offers(offered: [Fix], odometer: Odometer, rate: Rate) -> [Fix] {
+  last = offered.last() else return []
+  after_offer(after_offers(offered[..offered.size - 1], odometer, rate), last, odometer, rate)
+}
+
+pub spec fn after_offer(in_use: [Fix], fix: Fix, odometer: Odometer, rate: Rate) -> [Fix] {
+  index = in_use.find_where(other => fix.stamp.is_before(other.stamp)) else in_use.size
+  if in_use.get(index - 1) is some(other) and either_way(other, fix, odometer, rate) is not none {
+    return in_use
+  }
+
+  if in_use.get(index) is some(other) and either_way(fix, other, odometer, rate) is not none {
+    return in_use
+  }
+
+  in_use[..index] + [fix] + in_use[index..]
 }
 
 // The number of fixes in use at or before a stamp.
