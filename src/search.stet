@@ -21,6 +21,12 @@ spec fn Period.meets(self, start: Int, end: Int) -> Bool {
   (if @until is some(until) { start < until }) and (if @from is some(from) { from <= end })
 }
 
+// Whether it shares an instant with a range. None means that the range has no limit on that side.
+spec fn Period.reaches(self, earliest: Int?, latest: Int?) -> Bool {
+  (if (earliest, @until) is (some(start), some(until)) { start < until })
+    and (if (@from, latest) is (some(from), some(end)) { from <= end })
+}
+
 pub data PlacedDive { dive: Dive, start: Placement, end: Placement }
 
 // In milliseconds. It's corrected for drift if the dive is timed.
@@ -51,6 +57,20 @@ pub fn dives_in(period: Period, dives: [Dive], timeline: Timeline) -> List<Place
     }
   }
 
+  // It lists just the dives that their limits don't rule out, once each and in the order given.
+  claim result.map(found => found.dive) == dives.filter(
+    dive => period.reaches(
+      timeline.place(dive.first).earliest(),
+      timeline.place(dive.last).latest(),
+    )
+  )
+  claim if are_in_order(dives) { are_in_order(result.map(found => found.dive)) }
+
+  // Each has its own times.
+  claim every found in result {
+    found.start == timeline.place(found.dive.first) and found.end == timeline.place(found.dive.last)
+  }
+
   dives
     .map(dive => PlacedDive {
       dive,
@@ -58,6 +78,13 @@ pub fn dives_in(period: Period, dives: [Dive], timeline: Timeline) -> List<Place
       end: timeline.place(dive.last),
     })
     .filter(placed => period.may_overlap(placed.start, placed.end))
+}
+
+// Each dive ends before the next one starts, so none comes twice.
+spec fn are_in_order(dives: [Dive]) -> Bool {
+  every j in 0..dives.size {
+    every i in 0..j { dives[i].last.is_before(dives[j].first) }
+  }
 }
 
 test "a period includes its first instant and not its last" {
