@@ -1,6 +1,6 @@
 // The fixes that are in use, and the real times that they give to the logger's stamps. A timeline
 // is worked out afresh by each command, and is never stored.
-part proofs/timeline, proofs/truth
+part proofs/timeline, proofs/truth, proofs/drift
 
 import ./fixes { Conflict, Fix, FixTime, slack }
 import ./odometer { Odometer, Ticks }

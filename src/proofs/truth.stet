@@ -108,8 +108,16 @@ proof fn takes_its_time(timeline: Timeline, from: Stamp, to: Stamp, truth: fn(St
     taken <= timeline.rate.millionths(timeline.rate.longest(ticks))
   }
 
-  count_is_not_too_high(timeline, from, to, truth)
+  count_is_not_too_high(timeline, from, to, truth, -timeline.rate.tolerance)
   rates.limits_are_safe(timeline.rate, ticks)
+}
+
+spec fn is_no_faster_than(drift: Drift, truth: fn(Stamp) -> Instant) -> Bool {
+  every from: Stamp, to: Stamp {
+    if from.power_on == to.power_on and from.tick <= to.tick {
+      (to.tick - from.tick) * (1_000_000 + drift) <= truth(to).millionths - truth(from).millionths
+    }
+  }
 }
 
 proof fn count_is_not_too_high(
@@ -117,22 +125,23 @@ proof fn count_is_not_too_high(
   from: Stamp,
   to: Stamp,
   truth: fn(Stamp) -> Instant,
+  fastest: Drift,
 ) {
   require is_true_of(timeline, truth), precedes_later_power_ons(from, truth), not to.is_before(from)
+  require is_no_faster_than(fastest, truth)
   decreases to.power_on
-  claim timeline.odometer.ticks_between(from, to) * (1_000_000 - timeline.rate.tolerance)
+  claim timeline.odometer.ticks_between(from, to) * (1_000_000 + fastest)
     <= truth(to).millionths - truth(from).millionths
 
   if from.power_on < to.power_on {
     start = Stamp { power_on: to.power_on, tick: 0 }
     end = Stamp { power_on: to.power_on - 1, tick: timeline.odometer.length(to.power_on - 1) }
-    prove to.tick * (1_000_000 - timeline.rate.tolerance)
-      <= truth(to).millionths - truth(start).millionths
+    prove to.tick * (1_000_000 + fastest) <= truth(to).millionths - truth(start).millionths
     if end.is_before(from) {
       prove timeline.odometer.ticks_between(from, to) == to.tick
       prove truth(from).millionths <= truth(start).millionths
     } else {
-      count_is_not_too_high(timeline, from, end, truth)
+      count_is_not_too_high(timeline, from, end, truth, fastest)
       prove timeline.odometer.ticks_between(from, to)
         == timeline.odometer.ticks_between(from, end) + to.tick
       prove timeline.odometer.has_reached(end)
