@@ -44,3 +44,4 @@ SPEC.md is a brief, so these were decided here. The owner may want them otherwis
   first to the last, unless they're within two seconds of showing none.
 - A dive's length runs from its first reading under water to its last.
 - A time outside the years 0 to 9999 is printed as `before-0000` or `after-9999`.
+- If a zone's clocks go back across midnight, a search for either day covers the time that they share.

@@ -1,6 +1,6 @@
 // Finds the dives that may have happened in a period.
 import time
-import zone { Zone }
+import zone { LocalTime, Zone }
 import ./dives { Dive }
 import ./placement { Placement }
 import ./rates { Rate }
@@ -13,8 +13,18 @@ pub data Period { from: Int?, until: Int? }
 pub fn Period.of_days(first: time.Date?, last: time.Date?, local: Zone) -> Period {
   Period {
     from: first.map(day => Int(local.start_of_day(day).ms())),
-    until: last?.plus_days(1).map(day => Int(local.start_of_day(day).ms())),
+    until: if last is some(day) { end_of_day(day, local) } else { none },
   }
+}
+
+// If the clocks go back across midnight, a day goes on after the next one has started.
+fn end_of_day(day: time.Date, local: Zone) -> Int? {
+  last_instant = time.TimeOfDay { hour: 23, minute: 59, second: 59, ms: 999 }
+  if local.to_moment(LocalTime { date: day, time: last_instant }) is :ambiguous(_, later) {
+    return later.ms() + 1
+  }
+
+  local.start_of_day(try day.plus_days(1)).ms()
 }
 
 spec fn Period.meets(self, start: Int, end: Int) -> Bool {
