@@ -45,3 +45,4 @@ SPEC.md is a brief, so these were decided here. The owner may want them otherwis
 - A dive's length runs from its first reading under water to its last.
 - A time outside the years 0 to 9999 is printed as `before-0000` or `after-9999`.
 - If a zone's clocks go back across midnight, a search for either day covers the time that they share.
+- A time is printed in UTC if its zone's offset then wasn't a whole number of minutes.

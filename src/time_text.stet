@@ -22,8 +22,11 @@ fn local_second(seconds: Int, local: Zone) -> Text {
 
   moment = Moment.from_ms(ms)
   offset = local.offset_at(moment)
-  beyond_calendar(ms + offset.seconds * 1000)
-    else offset.format(if offset.seconds == 0 { "%FT%TZ" } else { "%FT%T%:z" }, moment)
+
+  // An offset is written in whole minutes, so one that has seconds would name another instant.
+  if offset.seconds == 0 or offset.seconds % 60 != 0 { return zone.format("%FT%TZ", moment) }
+
+  beyond_calendar(ms + offset.seconds * 1000) else offset.format("%FT%T%:z", moment)
 }
 
 // Such as 0:04:05, to the nearest second.

@@ -1,0 +1,24 @@
+import tzdata
+
+test "a time is shown in UTC if its zone's offset has seconds" {
+  // It was at -00:44:30.
+  monrovia = tzdata.load("Africa/Monrovia") else panic("there's such a zone")
+  expect placement(:timed(0, -2000, 2000), monrovia) == "1970-01-01T00:00:00Z ±2s"
+}
+
+// The years 1843 to 2096, in which zones have changed their offsets.
+type Recent = Int where -4_000_000_000_000 <= it <= 4_000_000_000_000
+
+test "a range that's shown reads back as its own limits, in any zone" (
+  earliest: Recent,
+  width: u32,
+  pick: u16,
+) {
+  names = tzdata.names()
+  local = tzdata.load(names[Int(pick) % names.size]) else panic("it's listed")
+  latest = earliest + width
+  text = placement(:bounded(earliest, latest), local)
+  ["between", from, "and", to] = text.words().list() else panic("that isn't a range")
+  expect time.parse(from)?.ms() == earliest.floor_div(1000) * 1000
+  expect time.parse(to)?.ms() == latest.ceil_div(1000) * 1000
+}
