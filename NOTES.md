@@ -34,6 +34,8 @@ SPEC.md is a brief, so these were decided here. The owner may want them otherwis
 - A power-on is under 2^32, the store's power-ons add up to at most 10^15 ticks, and a clock ticks
   from 1 to 1,000,000 times a second. A depth is within 11,000 m of 0, with at most three decimals.
 - The ticks in a second are fixed when a store is made. The tolerance can be up to 50%.
+- `init` refuses a store that has readings or fixes but has lost its `logger` file. If there's no copy,
+  make another store with the same options, and copy that one's.
 - A fix is trusted to within a second, so every range is two seconds wider at each end.
 - A fix is also set aside if it gives a tick a second time, or leaves too little time for the ticks
   that the logger ran. So new readings can set a fix aside, and `seal` says when they do.

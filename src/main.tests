@@ -298,6 +298,16 @@ test "a lost file is reported" (file: StoreFile) with scenarios {
   })
 }
 
+test "a store that has lost its rate isn't taken for an empty folder" with scenarios {
+  with_tool(() => {
+    _ = ok("init")
+    _ = ok(each("seal", "fix 1:0 2027-01-05T10:00:00Z"), "1,0,0\n")
+    scenarios.remove_file("log/logger")
+    expect run_command("log {each("init --ticks-per-second 4", "fixes")}")
+      == failed(3, "the store is damaged: logger is missing")
+  })
+}
+
 test "the largest ticks and tolerance give times beyond the calendar, and no crash" with scenarios {
   with_tool(() => {
     _ = ok("init --tolerance 500000")

@@ -46,7 +46,7 @@ pub type Store {
 pub fn create(dir: Path, rate: Rate) {
   folder = io.Folder.open_or_create(dir)
   _lock = folder.lock()
-  if folder.exists(logger_file) {
+  if has_store(folder) {
     saved = sealed.read_head<Rate>(folder, logger_file).value
     if saved != rate { fail Refusal.already_made(saved) }
     folder.sync()
@@ -55,6 +55,13 @@ pub fn create(dir: Path, rate: Rate) {
     folder.make_folders(fix_series)
     sealed.save(folder, logger_file, rate)
   }
+}
+
+// A store that has lost its logger file is damaged. Making it again could give it another rate.
+fn has_store(folder: io.Folder) -> Bool {
+  folder.exists(logger_file)
+    or folder.exists(sealed.name_in(segment_series, 1))
+    or folder.exists(sealed.name_in(fix_series, 1))
 }
 
 // Files never change, so a reader only needs the lock while it sees which there are.
@@ -77,9 +84,7 @@ pub fn Store.open_to_change(dir: Path) -> Store {
 }
 
 fn load(take folder: io.Folder, take lock: io.Lock?) -> Store {
-  if not folder.exists(logger_file) and not folder.exists(sealed.name_in(segment_series, 1)) {
-    fail Refusal.not_a_store
-  }
+  if not has_store(folder) { fail Refusal.not_a_store }
 
   rate = sealed.read_head<Rate>(folder, logger_file).value
   var store = Store { folder, lock, journal: Journal(rate) }
