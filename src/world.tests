@@ -1,0 +1,124 @@
+// A made-up logger whose true times are known, and a plain model of what its store should hold. It
+// follows NOTES.md, and uses none of the program's own logic.
+import random { Rng }
+import ./readings { Depth }
+import ./stamps { Stamp }
+
+pub const ns_per_ms = 1_000_000
+const ns_per_second = 1000 * ns_per_ms
+const first_start = 1_799_190_000 * ns_per_second  // 2027-01-05T23:00:00Z
+
+pub fn pick<T: Copy>(edit rng: Rng, choices: [T]) -> T { choices[rng.below(choices.size)] }
+
+// One power-on. `start` is in nanoseconds since 1970, and `drift` in parts per million.
+pub data Run { power_on: Int, start: Int, drift: Int, ticks: Int }
+
+// A reading that the logger took. `segment` is the same for those that were sealed together.
+pub data Sample { stamp: Stamp, depth: Depth, segment: Int? = none }
+
+pub data World { ticks_per_second: Int, runs: List<Run> = [], samples: List<Sample> = [] }
+
+pub fn World.draw(edit rng: Rng) -> World {
+  var world = World { ticks_per_second: pick(edit rng, [1, 4, 1000]) }
+  var start = first_start, power_on = rng.below(2)
+  for _ in 0..1 + rng.below(5) {
+    var tick = pick(edit rng, [0, 700]) * world.ticks_per_second
+    for _ in 0..rng.below(8) {
+      depth = pick<Depth>(edit rng, [-0.02, 0.499, 0.5, 3, 12.125])
+      world.samples.push(Sample { stamp: Stamp { power_on, tick }, depth })
+      tick += pick(edit rng, [0, 20, 300, 300, 4000]) * world.ticks_per_second + rng.below(2)
+      if tick == world.samples[world.samples.size - 1].stamp.tick { tick += 1 }
+    }
+
+    drift = pick(edit rng, [0, 37, -100, 4000, -10_000, 10_000])
+    world.runs.push(Run { power_on, start, drift, ticks: tick })
+    start = world.true_time(Stamp { power_on, tick })
+      + pick(edit rng, [0, 0, 45, 30_000, 200_000]) * ns_per_second
+    power_on += pick(edit rng, [1, 1, 3])
+  }
+
+  world
+}
+
+// In nanoseconds since 1970.
+pub fn World.true_time(self, stamp: Stamp) -> Int {
+  run = @runs.first_where(run => run.power_on == stamp.power_on) else panic("it never ran")
+  run.start + stamp.tick * (1_000_000 + run.drift) * (1000 / @ticks_per_second)
+}
+
+pub fn World.sealed(self) -> List<Sample> { @samples.filter(sample => sample.segment is not none) }
+
+// Some of the samples, by their positions, each with the depth that the download gives it.
+pub data Download { lines: List<(Int, Depth)> }
+
+// It may skip readings, and may have a wrong depth.
+pub fn World.draw_download(self, edit rng: Rng) -> Download {
+  first = rng.below(@samples.size + 1)
+  var lines = List<(Int, Depth)>()
+  for index in first..min(first + 1 + rng.below(14), @samples.size) {
+    if rng.below(16) == 0 { continue }
+    lines.push((index, if rng.below(24) == 0 { 7 } else { @samples[index].depth }))
+  }
+
+  Download { lines }
+}
+
+pub fn World.csv(self, download: Download) -> Text {
+  download.lines
+    .map(((index, depth)) => {
+      stamp = @samples[index].stamp
+      "{stamp.power_on},{stamp.tick},{depth}\n"
+    })
+    .join("")
+}
+
+// Returns how many readings were new, or none if the download has to be refused.
+pub fn World.seal(edit self, download: Download) -> Int? {
+  for (index, depth) in download.lines {
+    if @samples[index].segment is not none {
+      if @samples[index].depth != depth { return none }
+    } else if @samples[..index].filter_map(sample => sample.segment).last() is some(before)
+        and @samples[index..].any(sample => sample.segment == before) {
+      return none
+    }
+  }
+
+  new_lines = download.lines.filter(line => @samples[line.0].segment is none)
+  var previous: Int? = none
+  for (index, depth) in new_lines {
+    segment = if previous is some(last) and @joins(last, index) {
+      @samples[last].segment
+    } else {
+      index
+    }
+
+    @samples[index] = Sample { stamp: @samples[index].stamp, depth, segment }
+    previous = index
+  }
+
+  new_lines.size
+}
+
+// Two new readings share a segment if they're in one power-on, with nothing sealed between them.
+fn World.joins(self, earlier: Int, later: Int) -> Bool {
+  @samples[earlier].stamp.power_on == @samples[later].stamp.power_on
+    and @samples[earlier + 1..later].all(sample => sample.segment is none)
+}
+
+// The sealed readings of each dive.
+pub fn World.dives(self) -> List<List<Sample>> {
+  sealed = @sealed()
+  var dives = List<List<Sample>>()
+  for index, sample in sealed {
+    if sample.depth < 0.5 { continue }
+
+    goes_on = sealed.get(index - 1) is some(previous)
+      and previous.depth >= 0.5
+      and previous.stamp.power_on == sample.stamp.power_on
+      and sample.stamp.tick - previous.stamp.tick <= 5 * 60 * @ticks_per_second
+    if not goes_on { dives.push([]) }
+    dives[dives.size - 1].push(sample)
+  }
+
+  dives
+}
