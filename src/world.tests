@@ -1,6 +1,7 @@
 // A made-up logger whose true times are known, and a plain model of what its store should hold. It
 // follows NOTES.md, and uses none of the program's own logic.
 import random { Rng }
+import ./fixes { Fix }
 import ./readings { Depth }
 import ./stamps { Stamp }
 
@@ -16,7 +17,16 @@ pub data Run { power_on: Int, start: Int, drift: Int, ticks: Int }
 // A reading that the logger took. `segment` is the same for those that were sealed together.
 pub data Sample { stamp: Stamp, depth: Depth, segment: Int? = none }
 
-pub data World { ticks_per_second: Int, runs: List<Run> = [], samples: List<Sample> = [] }
+// A fix that the store has been told of.
+pub data Told { fix: Fix, is_withdrawn: Bool = false }
+
+pub data World {
+  ticks_per_second: Int,
+  tolerance: Int = 10_000,
+  runs: List<Run> = [],
+  samples: List<Sample> = [],
+  told: List<Told> = [],
+}
 
 pub fn World.draw(edit rng: Rng) -> World {
   var world = World { ticks_per_second: pick(edit rng, [1, 4, 1000]) }
@@ -121,4 +131,64 @@ pub fn World.dives(self) -> List<List<Sample>> {
   }
 
   dives
+}
+
+// Most are right to within a second. It may be at a reading or anywhere else, or repeat an old fix.
+pub fn World.draw_fix(self, edit rng: Rng) -> Fix {
+  if rng.below(8) == 0 and rng.choice(@told) is some(told) { return told.fix }
+
+  run = pick(edit rng, @runs)
+  anywhere = Stamp { power_on: run.power_on, tick: rng.below(run.ticks + 1) }
+  stamp = pick(edit rng, [anywhere, rng.choice(@samples)?.stamp else anywhere])
+  error = if rng.below(4) == 0 {
+    pick(edit rng, [-200_000_000, -60_000, -5000, 5000, 60_000, 200_000_000])
+  } else {
+    pick(edit rng, [-999, 0, 1000])
+  }
+
+  Fix { stamp, time: @true_time(stamp) / ns_per_ms + error }
+}
+
+pub fn World.is_right(self, fix: Fix) -> Bool {
+  (fix.time * ns_per_ms - @true_time(fix.stamp)).abs() <= ns_per_second
+}
+
+pub fn World.tell(edit self, fix: Fix) {
+  if not @told.any(told => told.fix == fix) { @told.push(Told { fix }) }
+}
+
+// The least tolerance that the clock kept within.
+pub fn World.worst_drift(self) -> Int { @runs.map(run => run.drift.abs()).max() else 0 }
+
+// Why two fixes can't both be used, in the program's words, where `other` names the second.
+pub fn World.reason(self, a: Fix, b: Fix, other: Str) -> Text? {
+  if a.stamp == b.stamp { return "{other} gives that tick another time" }
+
+  is_a_first = (a.stamp.power_on, a.stamp.tick) < (b.stamp.power_on, b.stamp.tick)
+  (from, to) = if is_a_first { (a, b) } else { (b, a) }
+  if to.time < from.time { return "time would run backward between it and {other}" }
+
+  ticks = @known_ticks(from.stamp, to.stamp)
+  between = "for the {ticks.with_noun("tick", "ticks")} between it and {other}"
+  shortest = (ticks * (1_000_000 - @tolerance)).floor_div(@ticks_per_second * 1000)
+  longest = (ticks * (1_000_000 + @tolerance)).ceil_div(@ticks_per_second * 1000)
+  if to.time - from.time < shortest - 2000 { return "too little time {between}" }
+  if to.time - from.time > longest + 2000 and from.stamp.power_on == to.stamp.power_on {
+    return "too much time {between}"
+  }
+
+  none
+}
+
+// The ticks that the sealed readings show to have passed from one stamp to a later one.
+fn World.known_ticks(self, from: Stamp, to: Stamp) -> Int {
+  var ticks = 0
+  for power_on in from.power_on..=to.power_on {
+    last_reading = @sealed().last_where(sample => sample.stamp.power_on == power_on)?.stamp.tick
+    start = if power_on == from.power_on { from.tick } else { 0 }
+    end = if power_on == to.power_on { to.tick } else { last_reading else 0 }
+    ticks += max(end - start, 0)
+  }
+
+  ticks
 }
