@@ -2,11 +2,13 @@
 // against the rules in NOTES.md.
 import random { Rng }
 import time
+import tzdata
 import server/scenarios { run_command }
 import ./fixes { Fix }
+import ./helpers { at }
 import ./main
 import ./stamps { Stamp }
-import ./world { Sample, Told, World, pick }
+import ./world { Sample, Told, World, ns_per_ms, pick }
 
 fn ok(arguments: Str, input: Str = "") -> Text {
   result = run_command(arguments, input: input)
@@ -130,14 +132,157 @@ fn expect_no_trace(world: World) {
   for query in ["readings", "dives", "clock"] { expect ok("log {query}") == ok("fresh {query}") }
 }
 
+// What a command prints about one stamp, in milliseconds.
+data Printed { stamp: Stamp, status: Text, time: Int?, earliest: Int?, latest: Int? }
+
+fn shown_readings() -> List<Printed> {
+  ok("log readings").lines()[1..].map(line => {
+    [power_on, tick, _, status, best, earliest, latest] =
+      line.split(',').list() else panic("it has seven columns")
+    Printed {
+      stamp: at("{power_on}:{tick}"),
+      status,
+      time: ms_if_any(best),
+      earliest: ms_if_any(earliest),
+      latest: ms_if_any(latest),
+    }
+  })
+}
+
+fn ms_if_any(cell: Str) -> Int? {
+  if cell.is_empty() { none } else { ms(cell) }
+}
+
+// Reads the STATUS and START that end a row of `dives` or `clock`.
+fn shown_start(stamp: Stamp, row: [Text]) -> Printed {
+  [.., status, start] = row else panic("the row is too short")
+  unknown = Printed { stamp, status, time: none, earliest: none, latest: none }
+  match start.words().list() {
+    ["unknown"] => unknown
+    ["not", "before", earliest] => Printed { ..unknown, earliest: ms(earliest) }
+    ["not", "after", latest] => Printed { ..unknown, latest: ms(latest) }
+    ["between", earliest, "and", latest] => Printed {
+      ..unknown,
+      earliest: ms(earliest),
+      latest: ms(latest),
+    }
+    [best, margin] => {
+      seconds = margin.trim_prefix("±").trim_suffix("s").to_int() else panic("that isn't a margin")
+      Printed {
+        ..unknown,
+        time: ms(best),
+        earliest: ms(best) - seconds * 1000,
+        latest: ms(best) + seconds * 1000,
+      }
+    }
+    else => panic("that isn't a start")
+  }
+}
+
+// All that's printed about times, as a list for each command.
+fn all_shown(zone_name: Str) -> List<List<Printed>> {
+  [
+    shown_readings(),
+    rows(ok("log dives --zone {zone_name}")).map(row => shown_start(at(row[0]), row)),
+    rows(ok("log clock --zone {zone_name}"), 2).map(row => shown_start(at("{row[0]}:0"), row)),
+  ]
+}
+
+// Rule 2, which holds even if the fixes are wrong.
+fn expect_time_goes_forward(listed: [Printed]) {
+  expect listed.filter_map(shown => shown.time).is_sorted()
+  for index, shown in listed {
+    latest = shown.latest else continue
+    expect listed[..=index].all(earlier => (earlier.earliest else latest) <= latest)
+  }
+}
+
+// Rule 4: only a fix in its own power-on gives a stamp an exact time.
+fn expect_no_invented_time(shown: Printed, in_use: [Fix]) {
+  sides = in_use.map(fix => (fix.stamp.power_on - shown.stamp.power_on).sign())
+  expect (shown.time is not none) == sides.has(0)
+  expect shown.status
+    == if sides.has(0) {
+      "timed"
+    } else if sides.has(-1) and sides.has(1) {
+      "bounded"
+    } else {
+      "unplaced"
+    }
+
+  expect (shown.earliest is not none) == sides.any(side => side <= 0)
+  expect (shown.latest is not none) == sides.any(side => side >= 0)
+}
+
+// Rule 5, for ranges.
+fn expect_truth_in_range(shown: Printed, world: World) {
+  truth = world.true_time(shown.stamp)
+  if shown.earliest is some(earliest) { expect earliest * ns_per_ms <= truth }
+  if shown.latest is some(latest) { expect truth <= latest * ns_per_ms }
+}
+
+// Rule 5, for searches. A dive is found on the day of each of its readings.
+fn expect_no_dive_missed(world: World, zone_name: Str) {
+  local = tzdata.load(zone_name) else panic("there's such a zone")
+  var dives_on = Map<time.Date, List<Stamp>>()
+  for dive in world.dives() {
+    for sample in dive {
+      day = local.to_local(Moment.from_ms(world.true_time(sample.stamp) / ns_per_ms)).date
+      dives_on.get_or_insert(day, []).push(dive[0].stamp)
+    }
+  }
+
+  for day, dives in dives_on {
+    found = rows(ok("log dives --on {day} --zone {zone_name}")).map(row => at(row[0]))
+    expect dives.all(dive => found.has(dive))
+  }
+}
+
+// Between two fixes of its power-on, a reading's time is as good as theirs, whatever the drift.
+fn expect_drift_corrected(shown: Printed, world: World, in_use: [Fix]) {
+  ticks =
+    in_use.filter(fix => fix.stamp.power_on == shown.stamp.power_on).map(fix => fix.stamp.tick)
+  if shown.time is some(best) and ticks is [first, .., last] and first <= shown.stamp.tick < last {
+    expect (best * ns_per_ms - world.true_time(shown.stamp)).abs() <= 1001 * ns_per_ms
+  }
+}
+
+// Returns whether rule 5 applied.
+fn expect_rules_kept(world: World, zone_name: Str) -> Bool {
+  expect_readings_kept(world)
+  in_use = expect_fixes_judged(world)
+  listings = all_shown(zone_name)
+  for listed in listings {
+    expect_time_goes_forward(listed)
+    for shown in listed { expect_no_invented_time(shown, in_use) }
+  }
+
+  if world.worst_drift() > world.tolerance or not in_use.all(fix => world.is_right(fix)) {
+    return false
+  }
+
+  for shown in listings.flat_map(listed => listed) { expect_truth_in_range(shown, world) }
+  for shown in listings[0] { expect_drift_corrected(shown, world, in_use) }
+  expect_no_dive_missed(world, zone_name)
+  true
+}
+
 test "any history of commands keeps the rules" (seed: u64) with scenarios {
   set_time_limit(120s)
   var rng = random.new(seed), world = World.draw(edit rng)
+  zone_name = pick<Text>(edit rng, ["UTC", "Australia/Hobart", "America/St_Johns"])
   scenarios.run(main.main, autostart: false, () => {
     _ = ok("log init --ticks-per-second {world.ticks_per_second}")
     for _ in 0..rng.below(32) { run_any_command(edit world, edit rng) }
-    expect_readings_kept(world)
-    _ = expect_fixes_judged(world)
+    _ = expect_rules_kept(world, zone_name)
     expect_no_trace(world)
+
+    // Once the diver has put things right, rule 5 applies, with no tolerance to spare.
+    for index in 0..world.told.size {
+      set_withdrawn(edit world, index + 1, not world.is_right(world.told[index].fix))
+    }
+
+    set_tolerance(edit world, world.worst_drift())
+    expect expect_rules_kept(world, zone_name)
   })
 }
