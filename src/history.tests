@@ -247,11 +247,35 @@ fn expect_drift_corrected(shown: Printed, world: World, in_use: [Fix]) {
   }
 }
 
+// A dive lasts from its first reading's time to its last's, or if they have none, for its ticks.
+fn expect_lengths(world: World, readings: [Printed]) {
+  lengths = world.dives().map(dive => {
+    (first, last) = (dive[0].stamp, dive[dive.size - 1].stamp)
+    times = readings
+      .filter(shown => shown.stamp == first or shown.stamp == last)
+      .filter_map(shown => shown.time)
+    if times is [start, .., end] {
+      end - start
+    } else {
+      (last.tick - first.tick) * 1000 / world.ticks_per_second
+    }
+  })
+
+  shown_seconds = rows(ok("log dives")).map(row => {
+    [hours, minutes, seconds] =
+      row[1].split(':').filter_map(part => part.to_int()) else panic("that isn't a length")
+    hours * 3600 + minutes * 60 + seconds
+  })
+
+  expect shown_seconds == lengths.map(length => (length + 500) / 1000)
+}
+
 // Returns whether rule 5 applied.
 fn expect_rules_kept(world: World, zone_name: Str) -> Bool {
   expect_readings_kept(world)
   in_use = expect_fixes_judged(world)
   listings = all_shown(zone_name)
+  expect_lengths(world, listings[0])
   for listed in listings {
     expect_time_goes_forward(listed)
     for shown in listed { expect_no_invented_time(shown, in_use) }

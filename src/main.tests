@@ -1,5 +1,6 @@
 // These tests run the real main on a simulated machine.
 import server/scenarios { CommandResult, check_all_or_nothing, check_concurrent, run_command }
+import ./segments
 
 fn with_tool(scene: fn()) { scenarios.run(main, autostart: false, scene) }
 
@@ -54,6 +55,18 @@ test "a download that disagrees with the store adds nothing" with scenarios {
     )
     expect run_command("log seal", input: input) == failed(1, message)
     expect stored_readings() == "2,10,1.000 2,20,2.000"
+  })
+}
+
+test "a power-on that's too long for one segment is kept whole, and so is its dive" with scenarios {
+  with_tool(() => {
+    _ = ok("init")
+    download =
+      List.filled_by(segments.max_readings + 2, tick => "1,{tick},{1 + tick % 2}.000\n").join("")
+    expect ok("seal", download) == "sealed 16,386 readings, 0 already stored\n"
+    expect ok("seal", download) == "sealed 0 readings, 16,386 already stored\n"
+    expect stored_readings() == download.lines().join(" ")
+    expect ok("dives").lines()[1..] == ["1:0   4:33:05    2 m  unplaced  unknown"]
   })
 }
 
@@ -295,6 +308,29 @@ test "a lost file is reported" (file: StoreFile) with scenarios {
   with_season(() => {
     scenarios.remove_file("log/{file.name}")
     expect run_command("log dives") == failed(3, "the store is damaged: {file.name} is missing")
+  })
+}
+
+test "a file from another store is reported if it doesn't fit this one" with scenarios {
+  with_store(() => {
+    // Its second segment overlaps this store's first, and it withdraws a fix that this store lacks.
+    for (command, input) in [
+      ("init", ""),
+      ("seal", "0,0,0\n"),
+      ("seal", "2,100,0\n"),
+      ("add-fixes", "1,0,2027-01-05T10:00:00Z\n2,0,2027-01-06T10:00:00Z\n"),
+      ("withdraw 2", ""),
+    ] {
+      expect run_command("other {command}", input: input).exit_code == 0
+    }
+
+    name = each("segments/00000002", "fixes/00000002")
+    scenarios.write_file(
+      "log/{name}",
+      scenarios.read_file_bytes("other/{name}") else panic("it was saved"),
+    )
+    expect run_command("log dives")
+      == failed(3, "the store is damaged: {name} conflicts with another file")
   })
 }
 
