@@ -155,6 +155,4 @@ pub proof fn withdrawal_leaves_no_trace(
   require withdrawn.filed.get(index)?.is_withdrawn == true
   require without.filed == withdrawn.filed.without(index), without.rate == withdrawn.rate
   claim identical(withdrawn.review(odometer).timeline, without.review(odometer).timeline)
-
-  prove not_withdrawn(withdrawn.filed) == not_withdrawn(without.filed)
 }

@@ -45,7 +45,6 @@ pub proof fn best_time_corrects_for_drift(
 
   (rate, index) = (timeline.rate, timeline.count_up_to(stamp))
   (before, after) = (timeline.before(stamp), timeline.after(stamp))
-  prove is_no_faster_than(drift, truth)
   if timeline.fixes.get(index - 1) is some(fix) {
     count_is_not_too_high(timeline, fix.stamp, stamp, truth, drift)
   }
@@ -54,16 +53,12 @@ pub proof fn best_time_corrects_for_drift(
     count_is_not_too_high(timeline, stamp, fix.stamp, truth, drift)
   }
 
-  prove fits_before(before, truth(stamp), rate, drift)
-  prove fits_after(after, truth(stamp), rate, drift)
   best_time_is_close(before, after, truth(stamp), rate, drift, measured)
   limits_hold_the_true_time(timeline, stamp, truth)
-  neighbors_agree(timeline, stamp)
   if timeline.place(stamp) is :timed(time, low, high)
       and best_time(before, after, rate, measured) is some(best) {
     prove time == best.clamp(low, high)
     clamping_helps(best, low, high, truth(stamp), rate)
-    prove error(best, truth(stamp), rate).abs() <= allowed
   }
 }
 
@@ -104,7 +99,6 @@ proof fn best_time_is_close(
 
   if (before, after) is (some(from), some(to)) { line_is_close(from, to, instant, rate, drift) }
   if before is some(from) {
-    count_is_close(from.ticks, rate, drift, measured)
     prove if from.is_same_power_on {
       error(from.time + rate.elapsed(from.ticks, measured), instant, rate).abs()
         <= rate.millionths(1001) + from.ticks * (measured - drift).abs()
@@ -112,17 +106,11 @@ proof fn best_time_is_close(
   }
 
   if after is some(to) {
-    count_is_close(to.ticks, rate, drift, measured)
     prove if to.is_same_power_on {
       error(to.time - rate.elapsed(to.ticks, measured), instant, rate).abs()
         <= rate.millionths(1001) + to.ticks * (measured - drift).abs()
     }
   }
-}
-
-proof fn count_is_close(ticks: Ticks, rate: Rate, drift: Drift, measured: Drift) {
-  claim (rate.millionths(rate.elapsed(ticks, measured)) - ticks * (1_000_000 + drift)).abs()
-    <= rate.millionths(1) + ticks * (measured - drift).abs()
 }
 
 proof fn line_is_close(from: Neighbor, to: Neighbor, instant: Instant, rate: Rate, drift: Drift) {
@@ -171,20 +159,14 @@ pub proof fn measured_drift_is_close(
   }
 
   if timeline.fixes_in(power_on) is [first, .., last] {
-    prove timeline.fixes.has(first) and timeline.fixes.has(last)
     prove first.stamp.power_on == power_on
       and last.stamp.power_on == power_on
       and first.stamp.tick < last.stamp.tick
     ticks = last.stamp.tick - first.stamp.tick
-    prove (timeline.rate.millionths(last.time - first.time) - ticks * (1_000_000 + drift)).abs()
-      <= timeline.rate.millionths(2000)
     prove drift.abs() <= timeline.rate.tolerance
     closest_drift_is_close(timeline.rate, ticks, last.time - first.time, drift)
     measured = timeline.drift(power_on) else 0
     prove ((measured - drift).abs() - 1) * ticks <= timeline.rate.millionths(4001)
-    prove every fix in timeline.fixes {
-      if fix.stamp.power_on == power_on { first.stamp.tick <= fix.stamp.tick <= last.stamp.tick }
-    }
   }
 }
 

@@ -22,16 +22,4 @@ spec fn lap_length(laps: [Lap], power_on: PowerOn) -> Int {
 
 proof fn length_is_lap_length(odometer: Odometer, power_on: PowerOn) {
   claim odometer.length(power_on) == lap_length(odometer.laps, power_on)
-
-  index = odometer.laps.partition_point(lap => lap.power_on < power_on)
-  if odometer.laps.get(index)?.power_on == power_on { lap_length_at(odometer.laps, index) }
-}
-
-proof fn lap_length_at(laps: [Lap], index: Size) {
-  require index < laps.size
-  require every j in index + 1..laps.size { laps[j].power_on != laps[index].power_on }
-  claim lap_length(laps, laps[index].power_on)
-    == laps[index].total - (laps.get(index - 1)?.total else 0)
-
-  if index < laps.size - 1 { lap_length_at(laps[..laps.size - 1], index) }
 }

@@ -50,8 +50,6 @@ proof fn in_order_between_fixes(timeline: Timeline, first: Stamp, second: Stamp)
     (timeline.drift(first.power_on) else 0, timeline.drift(second.power_on) else 0)
 
   limits_move_on(before_1, after_1, before_2, after_2, timeline.rate)
-  prove if before_2 is some(fix) and fix.is_same_power_on { first.power_on == second.power_on }
-  prove if after_1 is some(fix) and fix.is_same_power_on { first.power_on == second.power_on }
   best_time_moves_on(before_1, after_1, before_2, after_2, timeline.rate, drift_1, drift_2)
 }
 

@@ -109,6 +109,8 @@ proof fn takes_its_time(timeline: Timeline, from: Stamp, to: Stamp, truth: fn(St
   }
 
   count_is_not_too_high(timeline, from, to, truth, -timeline.rate.tolerance)
+
+  // Turning the count into milliseconds only widens the limits.
   rates.limits_are_safe(timeline.rate, ticks)
 }
 
@@ -137,16 +139,9 @@ proof fn count_is_not_too_high(
     start = Stamp { power_on: to.power_on, tick: 0 }
     end = Stamp { power_on: to.power_on - 1, tick: timeline.odometer.length(to.power_on - 1) }
     prove to.tick * (1_000_000 + fastest) <= truth(to).millionths - truth(start).millionths
-    if end.is_before(from) {
-      prove timeline.odometer.ticks_between(from, to) == to.tick
-      prove truth(from).millionths <= truth(start).millionths
-    } else {
-      count_is_not_too_high(timeline, from, end, truth, fastest)
-      prove timeline.odometer.ticks_between(from, to)
-        == timeline.odometer.ticks_between(from, end) + to.tick
-      prove timeline.odometer.has_reached(end)
-      prove truth(end).millionths <= truth(start).millionths
-    }
+
+    // Count to the end of the power-on before, which can't be after this one's start.
+    if not end.is_before(from) { count_is_not_too_high(timeline, from, end, truth, fastest) }
   }
 }
 
