@@ -39,6 +39,10 @@ pub spec fn Placement.allows(self, time: Int) -> Bool {
 // The same in whole seconds, with the limits rounded outward.
 pub fn Placement.in_seconds(self) -> Placement {
   claim result.status() == @status()
+  claim if @time() is some(ms) {
+    result.time() is some(seconds) and (seconds * 1000 - ms).abs() <= 500
+  }
+
   claim if @earliest() is some(ms) {
     result.earliest() is some(seconds) and ms - 1000 < seconds * 1000 <= ms
   }

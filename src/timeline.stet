@@ -130,6 +130,7 @@ pub fn Timeline.place(self, stamp: Stamp) -> Placement {
     == any fix in @fixes { fix.stamp.power_on <= stamp.power_on }
   claim (result.latest() is not none) == any fix in @fixes { fix.stamp.power_on >= stamp.power_on }
   claim if result is :unplaced(earliest, latest) { earliest is none or latest is none }
+  claim if result.time() is some(time) { result.allows(time) }
 
   proof neighbors_agree(self, stamp)
   place_between(@before(stamp), @after(stamp), @rate, @drift(stamp.power_on) else 0)
