@@ -63,24 +63,51 @@ A damaged file, or a gap in the numbers, stops a command that needs it until you
 the newest file of either folder is deleted, the store looks as it did before that change.
 
 ## What's proved
+**Files**
 - The program never changes, renames or removes a file of the store. It only saves under a free name.
-- Time never runs backward from one fix in use to another, and a withdrawn fix is never in use. A
-  fix that's set aside changes no time. If it's said to run backward against another, it does.
+
+**Fixes**
+- Adding, withdrawing or restoring a fix, or changing the tolerance, does just that. No fix is lost,
+  altered or renumbered.
+- Time never runs backward from one fix in use to another. A fix that's withdrawn or set aside is
+  never used, and withdrawing one gives the times that there would have been without it.
+- A fix is only set aside if it conflicts with an earlier one that's in use, and its reason gives that
+  fix and the true conflict. Two fixes that are right can only conflict if they're for one tick, or
+  were taken under two seconds apart.
+
+**Times**
 - A later reading never gets an earlier time, or a range that lies wholly before an earlier one's.
 - A reading is timed if, and only if, its own power-on has a fix in use. Otherwise it's bounded if
   there's one on each side, and unplaced if not.
-- If each fix in use is right to within a second, and the clock kept within its tolerance, then a
-  reading's true time is inside its range. Rounding a range to seconds never narrows it.
-- A search never leaves out a dive whose ranges allow it to be in the period.
+- If each fix in use is right to within a second, the clock kept within its tolerance, and the
+  power-ons happened in the order of their numbers, then a reading's true time is inside its range.
+  That includes counting the ticks across power-ons. Rounding a range to seconds never narrows it.
+- A best time is inside its range. If the above holds and the clock also had one steady drift, then
+  between two fixes of its power-on it's within 1.001 seconds of the truth. Beyond them, it can be out
+  by as much more as the measured drift is. From the power-on's first fix to its last, that error
+  adds up to at most 4.001 seconds and a part per million. With just one fix, no drift is corrected.
 
-These are about the times as they're worked out, before they're printed. They take the count of ticks
-in each power-on, the list of dives and the start and end of each day as given.
+**Searches**
+- A search lists each dive whose ranges reach into the period, and no other. It lists them once
+  each, in the order that it's given them, and each with its own times.
+
+These are about the times as they're worked out, before they're printed. They take as given the
+journal's entries and the last stamp of each segment as they're read from the files, the list of dives,
+and the start and end of each day.
 
 ## What's only tested
-- Counting ticks, finding dives and finding where days start, along with parsing and printing.
-- That readings come back as they went in, and in order.
-- That the best time corrects for drift, that a fix is set aside for too much or too little time only
-  when it should be, and that withdrawing a fix gives the times there would have been without it.
+- The whole program, on drawn histories of downloads, fixes, withdrawals, restores and tolerances
+  from a made-up logger whose true times are known (src/history.tests). What it prints has to keep
+  rules 1 to 5 of NOTES.md, and to agree with a plain model (src/world.tests).
+- That readings come back as they went in, and in order, and which downloads are refused.
+- Finding dives, their order and their lengths, and that a fix isn't added twice.
+- Where days start and end, around each change of the clocks in every zone from 1800 to 2039.
+- Parsing and printing.
 - That a kill, a power cut or a failing disk leaves all of a change or none, and that two commands
   at once act as if one ran after the other. These run on a simulated machine.
-- That damage is reported. Checksums are checked on every read.
+- That damage is reported.
+
+## What's checked as it runs
+- Checksums, on every read, and that no file is missing from the numbers and no segments overlap.
+- That a command holds the store's lock before it changes it, and that a time is only asked for a
+  stamp that the logger has reached. A failure of either would be a bug, and stops the program.
