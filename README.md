@@ -72,8 +72,8 @@ the newest file of either folder is deleted, the store looks as it did before th
 - Time never runs backward from one fix in use to another. A fix that's withdrawn or set aside is
   never used, and withdrawing one gives the times that there would have been without it.
 - A fix is only set aside if it conflicts with an earlier one that's in use, and its reason gives that
-  fix and the true conflict. Two fixes that are right can only conflict if they're for one tick, or
-  were taken under two seconds apart.
+  fix and the true conflict. If the clock kept within its tolerance, two fixes that are right can
+  only conflict if they're for one tick, or were taken under two seconds apart.
 
 **Times**
 - A later reading never gets an earlier time, or a range that lies wholly before an earlier one's.
@@ -83,9 +83,9 @@ the newest file of either folder is deleted, the store looks as it did before th
   power-ons happened in the order of their numbers, then a reading's true time is inside its range.
   That includes counting the ticks across power-ons. Rounding a range to seconds never narrows it.
 - A best time is inside its range. If the above holds and the clock also had one steady drift, then
-  between two fixes of its power-on it's within 1.001 seconds of the truth. Beyond them, it can be out
-  by as much more as the measured drift is. From the power-on's first fix to its last, that error
-  adds up to at most 4.001 seconds and a part per million. With just one fix, no drift is corrected.
+  between two fixes of its power-on it's within 1.001 seconds of the truth. Beyond them, add the
+  error in the measured drift for each tick. That error is at most 4.001 seconds in the span from the
+  power-on's first fix to its last, plus a part per million. With just one fix, it's the whole drift.
 
 **Searches**
 - A search lists each dive whose ranges reach into the period, and no other. It lists them once
