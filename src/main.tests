@@ -137,6 +137,27 @@ test "new readings or a new tolerance can change which fixes are used" with scen
   })
 }
 
+test "a receiver that repeats one time for every tick doesn't stop the clock" with scenarios {
+  with_store(() => {
+    _ = ok("add-fixes", List.filled_by(60, i => "1,{i + 1},2027-01-05T10:00:00Z\n").join(""))
+    expect ok("fixes")
+      .lines()[4]
+      .ends_with("set aside: too little time for the 3 ticks between it and {first_fix}")
+    expect ok("fix 1:100 2027-01-05T10:01:40Z") == "fix 62: in use\n"
+    expect ok("dives").lines()[1] == "1:50  0:00:00    4 m  timed     2027-01-05T10:00:49Z ±2s"
+  })
+}
+
+test "frequent fixes don't hide a clock that's outside its tolerance" with scenarios {
+  with_store(() => {
+    // The clock is 500 ppm slow, which is 1.8 seconds an hour.
+    _ = ok("tolerance 100")
+    expect ok("fix 1:3600 2027-01-05T11:00:01.8Z") == "fix 2: in use\n"
+    expect ok("fix 1:7200 2027-01-05T12:00:03.6Z")
+      == "fix 3: set aside: too much time for the 7,200 ticks between it and {first_fix}\n"
+  })
+}
+
 test "the times at the ends of the calendar are accepted, and none beyond" with scenarios {
   with_store(() => {
     expect ok("fix 0:0 0000-01-01T00:00:00Z") == "fix 2: in use\n"
