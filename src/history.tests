@@ -95,8 +95,8 @@ fn expect_readings_kept(world: World) {
   })
 }
 
-// Rule 3: every fix is kept, and one is set aside just when it conflicts with its nearest neighbor
-// on either side, among the earlier fixes that are in use. Returns the fixes that are in use.
+// Rule 3: every fix is kept, and one is set aside just when it conflicts with an earlier one that's
+// in use. Returns the fixes that are in use.
 fn expect_fixes_judged(world: World) -> List<Fix> {
   listed = rows(ok("log fixes"))
   expect listed.size == world.told.size
@@ -106,9 +106,7 @@ fn expect_fixes_judged(world: World) -> List<Fix> {
     expect (number, stamp, ms(shown_time)) == ("{index + 1}", "{fix.stamp}", fix.time)
 
     place = in_use.count(((other, _)) => position(other.stamp) <= position(fix.stamp))
-    reasons = in_use[max(place - 1, 0)..min(place + 1, in_use.size)].filter_map(
-      ((other, name)) => world.reason(fix, other, name)
-    )
+    reasons = in_use.filter_map(((other, name)) => world.reason(fix, other, name))
     if is_withdrawn {
       expect status == "withdrawn"
     } else if reasons.is_empty() {

@@ -19,8 +19,11 @@ pub type Timeline {
       @fixes[i].stamp.is_before(@fixes[j].stamp) and @fixes[i].time <= @fixes[j].time
     }
   }
-  claim every i in 1..@fixes.size {
-    fixes.conflict(@fixes[i - 1], @fixes[i], @odometer, @rate) is none
+  // No two fixes in use conflict, however many lie between them.
+  claim every j in 0..@fixes.size {
+    every i in 0..j {
+      fixes.conflict(@fixes[i], @fixes[j], @odometer, @rate) is none
+    }
   }
 
 // Why a fix was set aside. `other` is the fix in use that it can't be reconciled with.
@@ -76,15 +79,9 @@ pub spec fn after_offers(offered: [Fix], odometer: Odometer, rate: Rate) -> [Fix
 }
 
 pub spec fn after_offer(in_use: [Fix], fix: Fix, odometer: Odometer, rate: Rate) -> [Fix] {
+  if in_use.any(other => either_way(fix, other, odometer, rate) is not none) { return in_use }
+
   index = in_use.find_where(other => fix.stamp.is_before(other.stamp)) else in_use.size
-  if in_use.get(index - 1) is some(other) and either_way(other, fix, odometer, rate) is not none {
-    return in_use
-  }
-
-  if in_use.get(index) is some(other) and either_way(fix, other, odometer, rate) is not none {
-    return in_use
-  }
-
   in_use[..index] + [fix] + in_use[index..]
 }
 
