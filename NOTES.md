@@ -39,6 +39,7 @@ SPEC.md is a brief, so these were decided here. The owner may want them otherwis
 - A fix is trusted to within a second, so every range is two seconds wider at each end.
 - A fix is also set aside if it gives a tick a second time, or leaves too little time for the ticks
   that the logger ran. So new readings can set a fix aside, and `seal` says when they do.
+- A fix has to agree with every fix in use, however far away. The two seconds aren't added up.
 - A fix may be for a power-on or a tick that has no readings yet. Its time is kept to the millisecond.
 - Adding a fix that's already stored changes nothing, even if it was withdrawn. A restored fix gets
   back its place in the order of arrival.

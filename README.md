@@ -69,8 +69,10 @@ the newest file of either folder is deleted, the store looks as it did before th
 **Fixes**
 - Adding, withdrawing or restoring a fix, or changing the tolerance, does just that. No fix is lost,
   altered or renumbered.
-- Time never runs backward from one fix in use to another. A fix that's withdrawn or set aside is
-  never used, and withdrawing one gives the times that there would have been without it.
+- Between any two fixes in use, time never runs backward, and the ticks fit the time to within the
+  tolerance and two seconds.
+- A fix that's withdrawn or set aside is never used, and withdrawing one gives the times that there
+  would have been without it.
 - A fix is only set aside if it conflicts with an earlier one that's in use, and its reason gives that
   fix and the true conflict. If the clock kept within its tolerance, two fixes that are right can
   only conflict if they're for one tick, or were taken under two seconds apart.

@@ -55,3 +55,30 @@ pub fn conflict(earlier: Fix, later: Fix, odometer: Odometer, rate: Rate) -> Con
 
   none
 }
+
+// Whether the time between two fixes has room for their ticks, with no help from the slack.
+pub fn is_long_enough(earlier: Fix, later: Fix, odometer: Odometer, rate: Rate) -> Bool {
+  require not later.stamp.is_before(earlier.stamp)
+  claim never panics
+  claim result
+    == (rate.millionths(later.time - earlier.time)
+      >= odometer.ticks_between(earlier.stamp, later.stamp) * (1_000_000 - rate.tolerance))
+
+  ticks = odometer.ticks_between(earlier.stamp, later.stamp)
+  later.time - earlier.time >= rate.elapsed(ticks, -rate.tolerance, :ceiling)
+}
+
+// Whether their ticks, or a dead battery, can fill the time between them with no help from the
+// slack.
+pub fn is_short_enough(earlier: Fix, later: Fix, rate: Rate) -> Bool {
+  require not later.stamp.is_before(earlier.stamp)
+  claim never panics
+  claim result
+    == (earlier.stamp.power_on != later.stamp.power_on
+      or rate.millionths(later.time - earlier.time)
+        <= (later.stamp.tick - earlier.stamp.tick) * (1_000_000 + rate.tolerance))
+
+  if earlier.stamp.power_on != later.stamp.power_on { return true }
+  later.time - earlier.time
+    <= rate.elapsed(later.stamp.tick - earlier.stamp.tick, rate.tolerance, :floor)
+}

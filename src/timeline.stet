@@ -1,6 +1,6 @@
 // The fixes that are in use, and the real times that they give to the logger's stamps. A timeline
 // is worked out afresh by each command, and is never stored.
-part proofs/timeline, proofs/truth, proofs/drift
+part proofs/conflicts, proofs/timeline, proofs/truth, proofs/drift
 
 import ./fixes { Conflict, Fix, FixTime, slack }
 import ./odometer { Odometer, Ticks }
@@ -31,7 +31,7 @@ pub data Objection { other: Fix, conflict: Conflict }
 
 pub fn Timeline.new(take odometer: Odometer, rate: Rate) -> Timeline { Timeline { odometer, rate } }
 
-// Puts a fix to use, unless it conflicts with one of its neighbors.
+// Puts a fix to use, unless it conflicts with one that's in use.
 pub fn Timeline.offer(edit self, fix: Fix) -> Objection? {
   claim identical(self, Timeline { ..old self, fixes: @fixes })
   claim @fixes == after_offer(old @fixes, fix, @odometer, @rate)
@@ -45,18 +45,55 @@ pub fn Timeline.offer(edit self, fix: Fix) -> Objection? {
     }
   }
 
+  if @objection_on(:earlier, fix) is some(objection) { return objection }
+  if @objection_on(:later, fix) is some(objection) { return objection }
+
+  @fixes.insert(@count_up_to(fix.stamp), fix)
+  none
+}
+
+type Side = earlier | later
+
+// Finds the nearest conflict on one side of a fix. Its neighbor isn't enough, since the slack would
+// add up along a run of fixes. But those in use agree with each other, so the search can stop once
+// each of the clock's two limits has been met without slack.
+fn Timeline.objection_on(self, side: Side, fix: Fix) -> Objection? {
+  claim if result is some(objection) {
+    @fixes.has(objection.other) and @conflict_between(fix, objection.other) == objection.conflict
+  } else {
+    every i in 0..@fixes.size {
+      if (i < @count_up_to(fix.stamp)) == (side is :earlier) {
+        @conflict_between(fix, @fixes[i]) is none
+      }
+    }
+  }
+
   index = @count_up_to(fix.stamp)
-  if @fixes.get(index - 1) is some(other)
-      and fixes.conflict(other, fix, @odometer, @rate) is some(conflict) {
-    return Objection { other, conflict }
+  var low = index, high = index, is_long_enough = false, is_short_enough = false
+  while not (is_long_enough and is_short_enough) {
+    invariant 0 <= low <= index <= high <= @fixes.size
+      and (if side is :earlier { high } else { low }) == index
+    invariant every i in low..high { @conflict_between(fix, @fixes[i]) is none }
+    invariant if is_long_enough {
+      any i in low..high { @is_long_enough(fix, @fixes[i]) }
+    }
+
+    invariant if is_short_enough {
+      any i in low..high { @is_short_enough(fix, @fixes[i]) }
+    }
+
+    other = @fixes.get(if side is :earlier { low - 1 } else { high }) else return none
+    (first, last) = if side is :earlier { (other, fix) } else { (fix, other) }
+    if fixes.conflict(first, last, @odometer, @rate) is some(conflict) {
+      return Objection { other, conflict }
+    }
+
+    is_long_enough = is_long_enough or fixes.is_long_enough(first, last, @odometer, @rate)
+    is_short_enough = is_short_enough or fixes.is_short_enough(first, last, @rate)
+    if side is :earlier { low -= 1 } else { high += 1 }
   }
 
-  if @fixes.get(index) is some(other)
-      and fixes.conflict(fix, other, @odometer, @rate) is some(conflict) {
-    return Objection { other, conflict }
-  }
-
-  @fixes.insert(index, fix)
+  proof farther_fixes_agree(self, fix, low, high)
   none
 }
 
