@@ -58,6 +58,28 @@ test "a download that disagrees with the store adds nothing" with scenarios {
   })
 }
 
+test "a download with other columns isn't sealed as ticks and meters" with scenarios {
+  with_tool(() => {
+    _ = ok("init")
+    download = each(
+      "power_on,tick,depth_ft\n1,0,30\n",
+      "power_on,depth_m,tick\n1,3,100\n",
+      "power_on,tick,depth_m\r1,0,3\r1,1,4\r\n",
+    )
+    expect run_command("log seal", input: download)
+      == failed(1, "line 1: expected power_on,tick,depth_m")
+    expect stored_readings() == ""
+  })
+}
+
+test "fixes that are on the header's line aren't dropped in silence" with scenarios {
+  with_tool(() => {
+    _ = ok("init")
+    expect run_command("log add-fixes", input: "power_on,tick,time\r1,0,2027-01-05T10:00:00Z\r")
+      == failed(1, "line 1: expected power_on,tick,time")
+  })
+}
+
 test "a power-on that's too long for one segment is kept whole, and so is its dive" with scenarios {
   with_tool(() => {
     _ = ok("init")
