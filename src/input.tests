@@ -30,3 +30,31 @@ test "fixes may come in any order, and each time needs an offset" {
 test "a download that stops inside a line is refused" {
   expect parse_readings("2,5,12.5\n2,6,1") fails BadLine { number: 2, problem: :cut_short }
 }
+
+table Column | text: Str {
+  power_on   | "power_on"
+  tick       | "tick"
+  meters     | " depth_m"
+  feet       | "depth_ft"
+  time       | "time"
+  more       | "time\r1"
+  blank      | ""
+}
+
+test "the only words that are skipped are the file's own column names" {
+  columns = List.filled_by(each(1..=4), _ => each(Column.all))
+  line = "{columns.map(column => column.text).join(",")}\r\n"
+  if line.is_blank() { return }
+
+  if columns == [:power_on, :tick, :meters] {
+    expect parse_readings(line) == []
+  } else {
+    expect parse_readings(line) fails BadLine { number: 1, .. }
+  }
+
+  if columns == [:power_on, :tick, :time] {
+    expect parse_fixes(line) == []
+  } else {
+    expect parse_fixes(line) fails BadLine { number: 1, .. }
+  }
+}
