@@ -29,6 +29,8 @@ SPEC.md is a brief, so these were decided here. The owner may want them otherwis
 ## Other rules
 - Downloads may overlap and arrive in any order. One is refused whole if it gives a sealed reading
   another depth, or has a new reading between two that were sealed in one segment.
+- A header is optional, but has to be `power_on,tick,depth_m` or `power_on,tick,time`, so that other
+  units or columns aren't taken for these.
 - A download of readings has to end with a line ending, since one that was cut short could otherwise
   seal a wrong depth.
 - A power-on is under 2^32, the store's power-ons add up to at most 10^15 ticks, and a clock ticks

@@ -18,7 +18,7 @@ pub data BadLine { number: Int, problem: Problem }
 
 pub fn parse_readings(text: [u8]) -> List<Reading> {
   var readings = List<Reading>()
-  for_each_row(text, :reading_columns, (stamp, cell) => {
+  for_each_row(text, "depth_m", :reading_columns, (stamp, cell) => {
     depth = parse_depth(cell) else fail Problem.depth
     if readings.last() is some(last) and not last.stamp.is_before(stamp) { fail Problem.order }
     readings.push(Reading { stamp, depth })
@@ -36,7 +36,7 @@ fn parse_depth(cell: [u8]) -> Depth? { Depth.of(try Meters.read(try cell.utf8())
 
 pub fn parse_fixes(text: [u8]) -> List<Fix> {
   var fixes = List<Fix>()
-  for_each_row(text, :fix_columns, (stamp, cell) => {
+  for_each_row(text, "time", :fix_columns, (stamp, cell) => {
     moment = time.parse(cell) else fail Problem.time
     fixes.push(Fix { stamp, time: moment.ms() })
   })
@@ -45,13 +45,23 @@ pub fn parse_fixes(text: [u8]) -> List<Fix> {
 }
 
 // Passes on each row's stamp and its third cell.
-fn for_each_row(text: [u8], wrong_columns: Problem, handle: fn(Stamp, [u8]) fails Problem) {
+fn for_each_row(
+  text: [u8],
+  third_column: Str,
+  wrong_columns: Problem,
+  handle: fn(Stamp, [u8]) fails Problem,
+) {
   var number = 0
   for line in (text.strip_prefix("\u{feff}") else text).split('\n') {
     number += 1
-    if line.trim().is_empty() or line.starts_with("power_on,") { continue }
+    if line.trim().is_empty() { continue }
 
     (power_on, tick, cell) = three_cells(line) else fail BadLine { number, problem: wrong_columns }
+    if power_on == "power_on" {
+      if tick == "tick" and cell == third_column { continue }
+      fail BadLine { number, problem: wrong_columns }
+    }
+
     stamp = Stamp.parse(power_on, tick) else fail BadLine { number, problem: :stamp }
     handle(stamp, cell) catch problem { fail BadLine { number, problem } }
   }
