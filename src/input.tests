@@ -31,6 +31,11 @@ test "a download that stops inside a line is refused" {
   expect parse_readings("2,5,12.5\n2,6,1") fails BadLine { number: 2, problem: :cut_short }
 }
 
+test "a fix that's cut inside its offset is refused" {
+  // The offset was +10:30.
+  expect parse_fixes("1,7,2027-01-05T09:30:00+10") fails BadLine { number: 1, problem: :cut_short }
+}
+
 table Column | text: Str {
   power_on   | "power_on"
   tick       | "tick"
