@@ -36,6 +36,30 @@ test "a fix that's cut inside its offset is refused" {
   expect parse_fixes("1,7,2027-01-05T09:30:00+10") fails BadLine { number: 1, problem: :cut_short }
 }
 
+test "a download that's cut anywhere is refused, or gives just its first rows" {
+  offset = each("Z", "+10:30", "-03:30", "+1030", "+10")
+  ending = each("\n", "\r\n")
+  fixes = [
+    "power_on,tick,time",
+    "1,7,2027-01-05T09:30:00{offset}",
+    "12,75,2027-01-06T09:30:15.25{offset}",
+    "",
+  ].join(ending)
+  readings = ["power_on,tick,depth_m", "1,7,-0.02", "12,75,12.125", ""].join(ending)
+  (all_fixes, all_readings) = (parse_fixes(fixes), parse_readings(readings))
+  expect (all_fixes.size, all_readings.size) == (2, 2)
+
+  for size in 0..fixes.size {
+    read = parse_fixes(fixes[..size]) catch _ { continue }
+    expect read == all_fixes.first_items(read.size)
+  }
+
+  for size in 0..readings.size {
+    read = parse_readings(readings[..size]) catch _ { continue }
+    expect read == all_readings.first_items(read.size)
+  }
+}
+
 table Column | text: Str {
   power_on   | "power_on"
   tick       | "tick"
