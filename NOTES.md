@@ -32,7 +32,7 @@ SPEC.md is a brief, so these were decided here. The owner may want them otherwis
 - A header is optional, but has to be `power_on,tick,depth_m` or `power_on,tick,time`, so that other
   units or columns aren't taken for these.
 - A download of readings has to end with a line ending, since one that was cut short could otherwise
-  seal a wrong depth.
+  seal a wrong depth. A download of fixes only needs one after an offset with no minutes, such as `+10`.
 - A power-on is under 2^32, the store's power-ons add up to at most 10^15 ticks, and a clock ticks
   from 1 to 1,000,000 times a second. A depth is within 11,000 m of 0, with at most three decimals.
 - The ticks in a second are fixed when a store is made. The tolerance can be up to 50%.

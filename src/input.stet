@@ -25,9 +25,7 @@ pub fn parse_readings(text: [u8]) -> List<Reading> {
   })
 
   // A depth of 12.5 that's cut to 1 still parses, and would be sealed for good.
-  if not text.is_empty() and not text.ends_with("\n") {
-    fail BadLine { number: text.split('\n').count(), problem: :cut_short }
-  }
+  if not text.is_empty() and not text.ends_with("\n") { fail cut_short(text) }
 
   readings
 }
@@ -41,7 +39,14 @@ pub fn parse_fixes(text: [u8]) -> List<Fix> {
     fixes.push(Fix { stamp, time: moment.ms() })
   })
 
+  // An offset of +10:30 that's cut to +10 still parses. No other part of a time does.
+  if text.last_items(3) is ['+' | '-', _, _] { fail cut_short(text) }
+
   fixes
+}
+
+fn cut_short(text: [u8]) -> BadLine {
+  BadLine { number: text.split('\n').count(), problem: :cut_short }
 }
 
 // Passes on each row's stamp and its third cell.
