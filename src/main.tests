@@ -387,6 +387,15 @@ test "a store that has lost its rate isn't taken for an empty folder" with scena
   })
 }
 
+test "init doesn't remake a store that has lost its first segment too" with scenarios {
+  with_tool(() => {
+    _ = ok("init --ticks-per-second 4")
+    for tick in [0, 400] { _ = ok("seal", "1,{tick},1\n") }
+    for name in ["logger", "segments/00000001"] { scenarios.remove_file("log/{name}") }
+    expect run_command("log init") == failed(3, "the store is damaged: logger is missing")
+  })
+}
+
 test "the largest ticks and tolerance give times beyond the calendar, and no crash" with scenarios {
   with_tool(() => {
     _ = ok("init --tolerance 500000")
