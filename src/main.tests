@@ -396,6 +396,22 @@ test "init doesn't remake a store that has lost its first segment too" with scen
   })
 }
 
+test "whichever files are lost with the rate, any that's left shows the damage" with scenarios {
+  names = ["segments/00000001", "segments/00000002", "fixes/00000001", "fixes/00000002"]
+  lost = names.filter(_ => each(false, true))
+  if lost.size == names.size { return }
+
+  with_store(() => {
+    _ = ok("seal", "3,0,0\n")
+    _ = ok("withdraw 1")
+    scenarios.remove_file("log/logger")
+    for name in lost { scenarios.remove_file("log/{name}") }
+    for command in ["verify", "init"] {
+      expect run_command("log {command}") == failed(3, "the store is damaged: logger is missing")
+    }
+  })
+}
+
 test "the largest ticks and tolerance give times beyond the calendar, and no crash" with scenarios {
   with_tool(() => {
     _ = ok("init --tolerance 500000")
