@@ -59,9 +59,11 @@ pub fn create(dir: Path, rate: Rate) {
 
 // A store that has lost its logger file is damaged. Making it again could give it another rate.
 fn has_store(folder: io.Folder) -> Bool {
-  folder.exists(logger_file)
-    or folder.exists(sealed.name_in(segment_series, 1))
-    or folder.exists(sealed.name_in(fix_series, 1))
+  folder.exists(logger_file) or has_files(folder, segment_series) or has_files(folder, fix_series)
+}
+
+fn has_files(folder: io.Folder, series: Str) -> Bool {
+  folder.exists(series) and sealed.last_number(folder, series) > 0
 }
 
 // Files never change, so a reader only needs the lock while it sees which there are.
