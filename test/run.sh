@@ -40,3 +40,10 @@ expect_equal "$("$PROGRAM" log fixes | grep -c withdrawn)" 8
 expect_equal "$(cksum log/segments/*)" "$segments"
 "$PROGRAM" log readings | tail -n +2 | cut -d, -f1-3 | cmp - readings.csv
 expect_equal "$("$PROGRAM" log verify)" "5,000,000 readings and 25,000 fixes are intact"
+
+# A full disk under the output is a file that can't be written, whichever command it is.
+for command in verify fixes dives clock readings "withdraw 1"; do
+  code=0
+  "$PROGRAM" log $command > /dev/full 2> /dev/null || code=$?
+  expect_equal "$command $code" "$command 3"
+done
