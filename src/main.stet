@@ -196,9 +196,8 @@ fn verify(dir: Path) {
   var count = 0
   for stored in log.segments { count += log.readings_in(stored).size }
   fixes = log.journal.filed.size
-  Console.print(
-    "{count.with_noun("reading", "readings")} and {fixes.with_noun("fix", "fixes")} are intact"
-  )
+  contents = "{count.with_noun("reading", "readings")} and {fixes.with_noun("fix", "fixes")}"
+  io.with_stdout(print => print("{contents} are intact\n"))
 }
 
 fn describe_refusal(refusal: store.Refusal) -> Text {
