@@ -68,7 +68,7 @@ the newest file of either folder is deleted, the store looks as it did before th
 
 **Fixes**
 - Adding, withdrawing or restoring a fix, or changing the tolerance, does just that. No fix is lost,
-  altered or renumbered.
+  altered or renumbered, and a change is only skipped if the store already has it.
 - Between any two fixes in use, time never runs backward, and the ticks fit the time to within the
   tolerance and two seconds.
 - A fix that's withdrawn or set aside is never used, and withdrawing one gives the times that there

@@ -41,6 +41,26 @@ pub fn Journal.number_of(self, fix: Fix) -> Int? {
 // The part of an entry that would change something, or none. A fix that's already filed isn't added
 // again, so that loading the logger's fixes once more doesn't bring back one that was withdrawn.
 pub fn Journal.new_part(self, entry: Entry) -> Entry? {
+  claim fails
+    == (entry is :withdraw(number) | :restore(number) and not (1 <= number <= @filed.size))
+
+  // It keeps each fix that's new and no other, and only leaves out what's already so.
+  claim if succeeds and entry is :add(fixes) {
+    (result is none or result is some(:add(_))) and every fix: Fix {
+      (result is some(:add(part)) and part.has(fix))
+        == (fixes.has(fix) and not @filed.any(filed => filed.fix == fix))
+    }
+  }
+
+  claim if succeeds and entry is not :add(_) {
+    result == entry
+      or (result is none and match entry {
+        :withdraw(number) => @filed.get(number - 1)?.is_withdrawn == true
+        :restore(number) => @filed.get(number - 1)?.is_withdrawn == false
+        else => entry == :set_tolerance(@rate.tolerance)
+      })
+  }
+
   match entry {
     :add(fixes) => {
       unseen = Set.of(fixes.filter(fix => not @numbers.has(fix))).keys()
