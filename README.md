@@ -84,6 +84,8 @@ the newest file of either folder is deleted, the store looks as it did before th
 - If each fix in use is right to within a second, the clock kept within its tolerance, and the
   power-ons happened in the order of their numbers, then a reading's true time is inside its range.
   That includes counting the ticks across power-ons. Rounding a range to seconds never narrows it.
+- A range is no wider than the nearest fix on each side allows, given the ticks between them, the
+  tolerance and two seconds.
 - A best time is inside its range. If the above holds and the clock also had one steady drift, then
   between two fixes of its power-on it's within 1.001 seconds of the truth. Beyond them, add the
   error in the measured drift for each tick. That error is at most 4.001 seconds in the span from the

@@ -145,3 +145,28 @@ proof fn neighbors_agree(timeline: Timeline, stamp: Stamp) {
     )
   }
 }
+
+// A range could hold the true time and still be too wide to use. But it leaves room for the ticks
+// from the fix before it and to the fix after it, and a fix in its own power-on limits it both
+// ways.
+pub proof fn limits_are_narrow(timeline: Timeline, stamp: Stamp, index: Size) {
+  require timeline.odometer.has_reached(stamp), index <= timeline.fixes.size
+  require every i, fix in timeline.fixes { (i >= index) == stamp.is_before(fix.stamp) }
+
+  spec (placed, rate) = (timeline.place(stamp), timeline.rate)
+  claim if timeline.fixes.get(index - 1) is some(fix) {
+    ticks = timeline.odometer.ticks_between(fix.stamp, stamp)
+    at_most(fix.time + rate.shortest(ticks) - 2000, placed.earliest())
+      and (if fix.stamp.power_on == stamp.power_on {
+        at_most(placed.latest(), fix.time + rate.longest(ticks) + 2000)
+      })
+  }
+
+  claim if timeline.fixes.get(index) is some(fix) {
+    ticks = timeline.odometer.ticks_between(stamp, fix.stamp)
+    at_most(placed.latest(), fix.time - rate.shortest(ticks) + 2000)
+      and (if fix.stamp.power_on == stamp.power_on {
+        at_most(fix.time - rate.longest(ticks) - 2000, placed.earliest())
+      })
+  }
+}
