@@ -71,6 +71,7 @@ fn Timeline.objection_on(self, side: Side, fix: Fix) -> Objection? {
   index = @count_up_to(fix.stamp)
   var low = index, high = index, is_long_enough = false, is_short_enough = false
   while not (is_long_enough and is_short_enough) {
+    // The fixes from `low` up to `high` have been looked at, and all agree with the new one.
     invariant 0 <= low <= index <= high <= @fixes.size
       and (if side is :earlier { high } else { low }) == index
     invariant every i in low..high { @conflict_between(fix, @fixes[i]) is none }
