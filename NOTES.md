@@ -13,7 +13,23 @@ SPEC.md is a brief, so these were decided here. The owner may want them otherwis
 5. **What is a dive?** A run of readings at 0.5 m or deeper. A shallower reading ends it, and so
    does a power loss or a silence of more than five minutes.
 6. **Can a wrong reading be withdrawn?** No. So a wildly large tick, once sealed, makes its power-on
-   look that long for good, and fixes on both sides of it can't be used together.
+   look that long for good, and fixes on both sides of it can't be used together. One near 10^15
+   makes the store refuse later downloads too. The alternative is a way to withdraw a download.
+7. **Should the loss of the newest file be noticed?** It isn't. `verify` calls the store intact, a
+   lost withdrawal brings its fix back, and the next change takes the lost file's number, so putting
+   the copy back after that overwrites the change. The alternative is a second file for each change,
+   as a receipt. Then deleting the newest file would no longer undo a wrong download.
+8. **Should a file from another store be noticed?** Only if it clashes with this one's. Otherwise its
+   readings, fixes or rate are taken as this logger's. The alternative is an id for the store in each
+   file, which changes the format and how a lost `logger` file is replaced.
+9. **Can a hole in a sealed download be filled later?** No. The complete download is refused whole,
+   with its newer readings, until the lines in the hole are cut out of it. The alternative is to let
+   segments interleave.
+10. **Should a right fix be set aside for running backward by under two seconds?** It is, as SPEC.md
+    says. That takes two fixes under two seconds apart, so the other one gives nearly the same times.
+11. **How many fixes are "occasional"?** Up to some tens of thousands, since each command judges them
+    all again. 25,000 take under 0.3 s, or 3 s if they're in one power-on whose clock is just outside
+    its tolerance. 200,000 that arrived newest first take 25 s. More would need another structure.
 
 ## Rules that must always hold
 1. A reading that I've stored is never changed or lost, whatever I do with fixes.

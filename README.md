@@ -60,7 +60,9 @@ the rest (src/sealed.stet has the layout). A search reads only the segments' ind
 readings take 16 MB, and about half a second to seal and a tenth to search.
 
 A damaged file, or a gap in the numbers, stops a command that needs it until you put back a copy. If
-the newest file of either folder is deleted, the store looks as it did before that change.
+the newest file of either folder is deleted, the store looks as it did before that change, and the
+next change takes its number. So never put a copy back over a file that `verify` accepts, and only
+use copies from the same store.
 
 ## What's proved
 **Files**
@@ -104,9 +106,9 @@ and the start and end of each day.
   from a made-up logger whose true times are known (src/history.tests). What it prints has to keep
   rules 1 to 5 of NOTES.md, and to agree with a plain model (src/world.tests).
 - That readings come back as they went in, and in order, and which downloads are refused.
-- Finding dives, their order and their lengths, and that a fix isn't added twice.
+- Finding dives, their order and their lengths, and that a fix that's twice in one download is added once.
 - Where days start and end, around each change of the clocks in every zone from 1800 to 2039.
-- Parsing and printing.
+- Parsing and printing, and that a download that's cut short never gives a wrong reading or fix.
 - That a kill, a power cut or a failing disk leaves all of a change or none, and that two commands
   at once act as if one ran after the other. These run on a simulated machine.
 - That damage is reported.
