@@ -354,6 +354,24 @@ test "a lost file is reported" (file: StoreFile) with scenarios {
   })
 }
 
+test "a lost newest file is reported, and its copy mends the store" with scenarios {
+  with_store(() => {
+    _ = ok("seal", "3,0,0\n3,50,5\n")
+    _ = ok("withdraw 1")
+    dives = ok("dives")
+    name = each("segments/00000002", "fixes/00000002")
+    backup = scenarios.read_file_bytes("log/{name}") else panic("the store has it")
+    scenarios.remove_file("log/{name}")
+    for command in ["verify", "dives", "seal", "tolerance 50"] {
+      expect run_command("log {command}", input: "4,0,7\n")
+        == failed(3, "the store is damaged: {name} is missing")
+    }
+
+    scenarios.write_file("log/{name}", backup)
+    expect ok("verify") == "8 readings and 1 fix are intact\n" and ok("dives") == dives
+  })
+}
+
 test "a file from another store is reported if it doesn't fit this one" with scenarios {
   with_store(() => {
     // Its second segment overlaps this store's first, and it withdraws a fix that this store lacks.
