@@ -15,10 +15,6 @@ SPEC.md is a brief, so these were decided here. The owner may want them otherwis
 6. **Can a wrong reading be withdrawn?** No. So a wildly large tick, once sealed, makes its power-on
    look that long for good, and fixes on both sides of it can't be used together. One near 10^15
    makes the store refuse later downloads too. The alternative is a way to withdraw a download.
-7. **Should the loss of the newest file be noticed?** It isn't. `verify` calls the store intact, a
-   lost withdrawal brings its fix back, and the next change takes the lost file's number, so putting
-   the copy back after that overwrites the change. The alternative is a second file for each change,
-   as a receipt. Then deleting the newest file would no longer undo a wrong download.
 8. **Should a file from another store be noticed?** Only if it clashes with this one's. Otherwise its
    readings, fixes or rate are taken as this logger's. The alternative is an id for the store in each
    file, which changes the format and how a lost `logger` file is replaced.
@@ -41,6 +37,9 @@ SPEC.md is a brief, so these were decided here. The owner may want them otherwis
    that I'm shown, and a search by date never misses a dive that happened on that date.
 6. A crash or a power cut leaves all of a command's change or none of it, and a damaged file is
    reported and never read as data.
+7. Once a change has been reported as done, if one file of my store is lost, I'm told which, or my
+   answers are unchanged. No change takes the place of a lost file, and putting its copy back mends
+   the store. No file is ever rewritten or removed.
 
 ## Other rules
 - Downloads may overlap and arrive in any order. One is refused whole if it gives a sealed reading
@@ -52,8 +51,9 @@ SPEC.md is a brief, so these were decided here. The owner may want them otherwis
 - A power-on is under 2^32, the store's power-ons add up to at most 10^15 ticks, and a clock ticks
   from 1 to 1,000,000 times a second. A depth is within 11,000 m of 0, with at most three decimals.
 - The ticks in a second are fixed when a store is made. The tolerance can be up to 50%.
-- `init` refuses a store that has readings or fixes but has lost its `logger` file. If there's no copy,
-  make another store with the same options, and copy that one's.
+- `init` refuses a store that has lost its `logger` file. If there's no copy, make another store with
+  the same options, and copy that one's. A damaged receipt can just be deleted.
+- A change whose receipt can't be written exits with 3, though it's stored. Repeating it is safe.
 - A fix is trusted to within a second, so every range is two seconds wider at each end.
 - A fix is also set aside if it gives a tick a second time, or leaves too little time for the ticks
   that the logger ran. So new readings can set a fix aside, and `seal` says when they do.

@@ -56,13 +56,19 @@ or written or is damaged. A fix that's set aside is still stored, so that exits 
 
 ## The files
 Each change adds one numbered file with checksums, to `segments/` for readings or to `fixes/` for
-the rest (src/sealed.stet has the layout). A search reads only the segments' index. Five million
-readings take 16 MB, and about half a second to seal and a tenth to search.
+the rest (src/sealed.stet has the layout). It then adds a receipt to `receipts/`, which counts those
+files. A search reads only the segments' index. Five million readings take 16 MB, and about half a
+second to seal and a tenth to search.
 
-A damaged file, or a gap in the numbers, stops a command that needs it until you put back a copy. If
-the newest file of either folder is deleted, the store looks as it did before that change, and the
-next change takes its number. So never put a copy back over a file that `verify` accepts, and only
-use copies from the same store.
+Once a change has been reported as done, a file that's lost or damaged stops `verify`, and each
+command that needs it, until you put back a copy from the same store. A lost receipt is the
+exception: it changes no answer, so it isn't reported.
+- **Losing every file of the latest change,** its receipt included, looks like an older backup, and
+  isn't noticed. The next change can then take the lost file's number, so never put a copy back over
+  a file that `verify` accepts.
+- A change that was cut short may be stored with no receipt, and a store from before there were
+  receipts has none. Either is protected from the next change on, even one that adds nothing, such as
+  sealing the same download again. Repeating `init` doesn't count.
 
 ## What's proved
 **Files**
@@ -111,9 +117,11 @@ and the start and end of each day.
 - Parsing and printing, and that a download that's cut short never gives a wrong reading or fix.
 - That a kill, a power cut or a failing disk leaves all of a change or none, and that two commands
   at once act as if one ran after the other. These run on a simulated machine.
-- That damage is reported.
+- That damage is reported, and that after each kind of change, losing any one file is reported or
+  changes no answer (src/losses.tests).
 
 ## What's checked as it runs
-- Checksums, on every read, and that no file is missing from the numbers and no segments overlap.
+- Checksums, on every read, and that no file is missing from the numbers or from the newest
+  receipt's count, and no segments overlap.
 - That a command holds the store's lock before it changes it, and that a time is only asked for a
   stamp that the logger has reached. A failure of either would be a bug, and stops the program.

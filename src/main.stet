@@ -113,11 +113,14 @@ fn read_input(file: cli.File?) -> List<u8> { io.reader_or_stdin(file?.path()).re
 // Makes a change and prints its outcome. Any change can bring other fixes into use or set them
 // aside, so it prints those too.
 fn change_store<E>(dir: Path, change: fn(edit Store) -> Outcome fails E) {
+  // A change isn't reported as done until the loss of any of its files would be noticed.
+  claim before io.with_stdout(_) { Store.finish_change returned _ }
+
   var log = Store.open_to_change(dir)
   before = log.review().verdicts
   outcome = change(edit log)
   text = report.change(outcome, log.journal, before, log.review().verdicts)
-  _ = take log  // A slow reader of the output mustn't hold up other commands.
+  log.finish_change()  // A slow reader of the output mustn't hold up other commands.
   io.with_stdout(print => print(text))
 }
 
@@ -190,9 +193,10 @@ fn print_readings(dir: Path, in_dive: Stamp?) {
   })
 }
 
-// Opening the store checks everything but the segments' blocks.
+// Opening the store checks everything but the older receipts and the segments' blocks.
 fn verify(dir: Path) {
   log = Store.open(dir)
+  log.check_receipts()
   var count = 0
   for stored in log.segments { count += log.readings_in(stored).size }
   fixes = log.journal.filed.size

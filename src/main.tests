@@ -109,7 +109,15 @@ test "whatever fails, a download is sealed whole or not at all" with scenarios {
 }
 
 test "whatever fails, init can be run again" with scenarios {
-  with_tool(() => check_all_or_nothing("log init"))
+  with_tool(() => check_all_or_nothing("log init", ignored_files: ["log/receipts/00000001"]))
+}
+
+// The folder is there already, or else `clock` would tell an empty one from none.
+test "whatever fails, init makes a whole store or none, and ends with a receipt" with scenarios {
+  with_tool(() => {
+    scenarios.write_file("log/notes.txt", "")
+    check_all_or_nothing("log init", reads: ["log clock"])
+  })
 }
 
 // A store with two power-ons of 100 ticks, and a fix at the start of the first.
@@ -354,6 +362,17 @@ test "a lost file is reported" (file: StoreFile) with scenarios {
   })
 }
 
+test "a damaged receipt is reported" (position: u16, bit: u8) with scenarios {
+  with_store(() => {
+    name = "receipts/0000000{each(1..=3)}"
+    var contents = scenarios.read_file_bytes("log/{name}") else panic("the store has it")
+    contents[Int(position) % contents.size] ^= 1 << (bit % 8)
+    scenarios.write_file("log/{name}", contents)
+    checked = run_command("log verify")
+    expect checked.exit_code == 3 and checked.stderr.contains("damaged: {name} ")
+  })
+}
+
 test "a lost newest file is reported, and its copy mends the store" with scenarios {
   with_store(() => {
     _ = ok("seal", "3,0,0\n3,50,5\n")
@@ -417,13 +436,17 @@ test "init doesn't remake a store that has lost its first segment too" with scen
 test "whichever files are lost with the rate, any that's left shows the damage" with scenarios {
   names = ["segments/00000001", "segments/00000002", "fixes/00000001", "fixes/00000002"]
   lost = names.filter(_ => each(false, true))
-  if lost.size == names.size { return }
-
   with_store(() => {
     _ = ok("seal", "3,0,0\n")
     _ = ok("withdraw 1")
     scenarios.remove_file("log/logger")
     for name in lost { scenarios.remove_file("log/{name}") }
+
+    // The receipts show the damage too, so they go unless they're all that's left.
+    if lost.size < names.size {
+      for number in 1..=5 { scenarios.remove_file("log/receipts/0000000{number}") }
+    }
+
     for command in ["verify", "init"] {
       expect run_command("log {command}") == failed(3, "the store is damaged: logger is missing")
     }

@@ -57,13 +57,17 @@ pub fn read_block(folder: io.Folder, name: Str, at: Size, size: Size) -> List<u8
 // A series is a subfolder whose files are numbered from 1, so that a lost one leaves a gap.
 pub fn name_in(series: Str, number: Int) -> Text { "{series}/{number.zero_pad(8)}" }
 
-// The highest number in a series. It ignores other names, such as that of an unfinished save.
 pub fn last_number(folder: io.Folder, series: Str) -> Size {
+  numbers_in(folder, series).max() else 0
+}
+
+// It ignores other names, such as that of an unfinished save.
+pub fn numbers_in(folder: io.Folder, series: Str) -> List<Size> {
   names = folder.list_names(series) catch io.Error { reason: :missing, .. } {
     fail damaged(series, :missing)
   }
 
-  names.filter_map(name => Size.of(try name.parse_digits(10))).max() else 0
+  names.filter_map(name => Size.of(try name.parse_digits(10)))
 }
 
 fn open(folder: io.Folder, name: Str) -> io.File {

@@ -1,8 +1,9 @@
-// A store is a folder of sealed files. A command that changes it adds one file.
+// A store is a folder of sealed files. A command that changes it adds one file, and then a receipt.
 //
 //   logger        the clock's rate
 //   segments/N    the segments that one command sealed
 //   fixes/N       one entry of the journal
+//   receipts/N    how many of those two kinds there were after a change
 import bytes { Bytes }
 import io
 import ./dives { Dive, Finder }
@@ -10,6 +11,7 @@ import ./journal { Entry, Journal, Review }
 import ./odometer { Odometer }
 import ./rates { Rate }
 import ./readings { Reading }
+import ./receipts { Receipt }
 import ./sealed
 import ./segments { Segment }
 import ./stamps { Stamp }
@@ -55,11 +57,16 @@ pub fn create(dir: Path, rate: Rate) {
     folder.make_folders(fix_series)
     sealed.save(folder, logger_file, rate)
   }
+
+  Receipt { segment_files: 0, fix_files: 0 }.save_if_missing(folder)
 }
 
 // A store that has lost its logger file is damaged. Making it again could give it another rate.
 fn has_store(folder: io.Folder) -> Bool {
-  folder.exists(logger_file) or has_files(folder, segment_series) or has_files(folder, fix_series)
+  folder.exists(logger_file)
+    or has_files(folder, segment_series)
+    or has_files(folder, fix_series)
+    or receipts.newest(folder) is not none
 }
 
 fn has_files(folder: io.Folder, series: Str) -> Bool {
@@ -85,6 +92,14 @@ pub fn Store.open_to_change(dir: Path) -> Store {
   store
 }
 
+// Ends a change, and lets other commands in. Even one that added nothing leaves a receipt for every
+// file, since it may be repeating a change that was cut short.
+pub fn Store.finish_change(take self) {
+  require @lock is not none
+
+  Receipt { segment_files: @segment_files, fix_files: @fix_files }.save_if_missing(@folder)
+}
+
 fn load(take folder: io.Folder, take lock: io.Lock?) -> Store {
   if not has_store(folder) { fail Refusal.not_a_store }
 
@@ -92,8 +107,21 @@ fn load(take folder: io.Folder, take lock: io.Lock?) -> Store {
   var store = Store { folder, lock, journal: Journal(rate) }
   store.load_segments()
   store.load_journal()
+  if receipts.newest(store.folder) is some(receipt) {
+    check_none_lost(segment_series, store.segment_files, receipt.segment_files)
+    check_none_lost(fix_series, store.fix_files, receipt.fix_files)
+  }
+
   store
 }
+
+fn check_none_lost(series: Str, found: Size, counted: Size) {
+  if found < counted {
+    fail sealed.damaged(sealed.name_in(series, found + 1), :missing)
+  }
+}
+
+pub fn Store.check_receipts(self) { receipts.check_all(@folder) }
 
 fn Store.load_segments(edit self) {
   last_number = sealed.last_number(@folder, segment_series)
