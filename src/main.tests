@@ -43,6 +43,25 @@ test "downloads may overlap and arrive in any order" with scenarios {
   })
 }
 
+test "a download with a hole doesn't block the complete one" with scenarios {
+  with_tool(() => {
+    _ = ok("init")
+    expect ok("seal", "1,0,0\n1,10,4\n1,60,4\n1,70,0\n") == "sealed 4 readings, 0 already stored\n"
+    expect run_command("log seal", input: "1,20,17\n1,60,5\n")
+      == failed(1, "the reading at 1:60 is already sealed with another depth")
+    complete = "1,0,0\n1,10,4\n1,20,18\n1,30,0.2\n1,40,6\n1,60,4\n1,70,0\n2,0,0\n2,10,7\n"
+    expect ok("seal", complete) == "sealed 5 readings, 4 already stored\n"
+    expect ok("seal", "1,50,9\n") == "sealed 1 reading, 0 already stored\n"
+    expect ok("dives") == """
+      DIVE   LENGTH  DEPTH  STATUS    START
+      1:10  0:00:10   18 m  unplaced  unknown
+      1:40  0:00:20    9 m  unplaced  unknown
+      2:10  0:00:00    7 m  unplaced  unknown
+
+      """
+  })
+}
+
 test "a download that disagrees with the store adds nothing" with scenarios {
   with_tool(() => {
     _ = ok("init")
