@@ -8,7 +8,7 @@ import ./fixes { Fix }
 import ./helpers { at }
 import ./main
 import ./stamps { Stamp }
-import ./world { Sample, Told, World, ns_per_ms, pick }
+import ./world { Download, Sample, Told, World, ns_per_ms, pick }
 
 fn ok(arguments: Str, input: Str = "") -> Text {
   result = run_command(arguments, input: input)
@@ -37,12 +37,8 @@ fn position(stamp: Stamp) -> (Int, Int) { (stamp.power_on, stamp.tick) }
 
 fn run_any_command(edit world: World, edit rng: Rng) {
   match rng.below(12) {
-    0..=4 => seal(edit world, edit rng)
-    5 | 6 => {
-      fix = world.draw_fix(edit rng)
-      _ = ok("log fix {fix.stamp} {time_text(fix)}")
-      world.tell(fix)
-    }
+    0..=4 => seal(edit world, world.draw_download(edit rng))
+    5 | 6 => add_fix(edit world, edit rng)
     7 => {
       var lines = ""
       for _ in 0..rng.below(5) {
@@ -59,6 +55,12 @@ fn run_any_command(edit world: World, edit rng: Rng) {
   }
 }
 
+fn add_fix(edit world: World, edit rng: Rng) {
+  fix = world.draw_fix(edit rng)
+  _ = ok("log fix {fix.stamp} {time_text(fix)}")
+  world.tell(fix)
+}
+
 fn set_withdrawn(edit world: World, number: Int, is_withdrawn: Bool) {
   result = run_command("log {if is_withdrawn { "withdraw" } else { "restore" }} {number}")
   exists = 1 <= number <= world.told.size
@@ -71,8 +73,7 @@ fn set_tolerance(edit world: World, tolerance: Int) {
   world.tolerance = tolerance
 }
 
-fn seal(edit world: World, edit rng: Rng) {
-  download = world.draw_download(edit rng)
+fn seal(edit world: World, download: Download) {
   result = run_command("log seal", input: world.csv(download))
   if world.seal(download) is some(added) {
     readings = added.with_noun("reading", "readings")
@@ -287,6 +288,33 @@ fn expect_rules_kept(world: World, zone_name: Str) -> Bool {
   for shown in listings[0] { expect_drift_corrected(shown, world, in_use) }
   expect_no_dive_missed(world, zone_name)
   true
+}
+
+test "the same readings give the same answers, however they're split and ordered" (seed: u64)
+    with scenarios {
+  set_time_limit(120s)
+  var rng = random.new(seed), world = World.draw(edit rng)
+
+  // Each reading is dealt to one or two of the downloads.
+  var downloads = List.filled(2 + rng.below(4), Download { lines: [] })
+  for index, sample in world.samples {
+    chosen = Set.of(List.filled_by(pick(edit rng, [1, 1, 2]), _ => rng.below(downloads.size)))
+    for number in chosen { downloads[number].lines.push((index, sample.depth)) }
+  }
+
+  rng.shuffle(edit downloads)
+  scenarios.run(main.main, autostart: false, () => {
+    _ = ok("log init --ticks-per-second {world.ticks_per_second}")
+    for _ in 0..3 { add_fix(edit world, edit rng) }
+    for download in downloads { seal(edit world, download) }
+    expect world.sealed().size == world.samples.size
+    expect_readings_kept(world)
+    expect_no_trace(world)
+    for query in ["verify", "fixes"]
+        + world.dives().map(dive => "readings --dive {dive[0].stamp}") {
+      expect ok("log {query}") == ok("fresh {query}")
+    }
+  })
 }
 
 test "any history of commands keeps the rules" (seed: u64) with scenarios {

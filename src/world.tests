@@ -14,8 +14,8 @@ pub fn pick<T: Copy>(edit rng: Rng, choices: [T]) -> T { choices[rng.below(choic
 // One power-on. `start` is in nanoseconds since 1970, and `drift` in parts per million.
 pub data Run { power_on: Int, start: Int, drift: Int, ticks: Int }
 
-// A reading that the logger took. `segment` is the same for those that were sealed together.
-pub data Sample { stamp: Stamp, depth: Depth, segment: Int? = none }
+// A reading that the logger took.
+pub data Sample { stamp: Stamp, depth: Depth, is_sealed: Bool = false }
 
 // A fix that the store has been told of.
 pub data Told { fix: Fix, is_withdrawn: Bool = false }
@@ -56,17 +56,18 @@ pub fn World.true_time(self, stamp: Stamp) -> Int {
   run.start + stamp.tick * (1_000_000 + run.drift) * (1000 / @ticks_per_second)
 }
 
-pub fn World.sealed(self) -> List<Sample> { @samples.filter(sample => sample.segment is not none) }
+pub fn World.sealed(self) -> List<Sample> { @samples.filter(sample => sample.is_sealed) }
 
 // Some of the samples, by their positions, each with the depth that the download gives it.
 pub data Download { lines: List<(Int, Depth)> }
 
-// It may skip readings, and may have a wrong depth.
+// It may skip a few readings or many, and may have a wrong depth.
 pub fn World.draw_download(self, edit rng: Rng) -> Download {
   first = rng.below(@samples.size + 1)
+  skip_one_in = pick(edit rng, [16, 16, 2])
   var lines = List<(Int, Depth)>()
   for index in first..min(first + 1 + rng.below(14), @samples.size) {
-    if rng.below(16) == 0 { continue }
+    if rng.below(skip_one_in) == 0 { continue }
     lines.push((index, if rng.below(24) == 0 { 7 } else { @samples[index].depth }))
   }
 
@@ -85,34 +86,15 @@ pub fn World.csv(self, download: Download) -> Text {
 // Returns how many readings were new, or none if the download has to be refused.
 pub fn World.seal(edit self, download: Download) -> Int? {
   for (index, depth) in download.lines {
-    if @samples[index].segment is not none {
-      if @samples[index].depth != depth { return none }
-    } else if @samples[..index].filter_map(sample => sample.segment).last() is some(before)
-        and @samples[index..].any(sample => sample.segment == before) {
-      return none
-    }
+    if @samples[index].is_sealed and @samples[index].depth != depth { return none }
   }
 
-  new_lines = download.lines.filter(line => @samples[line.0].segment is none)
-  var previous: Int? = none
+  new_lines = download.lines.filter(line => not @samples[line.0].is_sealed)
   for (index, depth) in new_lines {
-    segment = if previous is some(last) and @joins(last, index) {
-      @samples[last].segment
-    } else {
-      index
-    }
-
-    @samples[index] = Sample { stamp: @samples[index].stamp, depth, segment }
-    previous = index
+    @samples[index] = Sample { stamp: @samples[index].stamp, depth, is_sealed: true }
   }
 
   new_lines.size
-}
-
-// Two new readings share a segment if they're in one power-on, with nothing sealed between them.
-fn World.joins(self, earlier: Int, later: Int) -> Bool {
-  @samples[earlier].stamp.power_on == @samples[later].stamp.power_on
-    and @samples[earlier + 1..later].all(sample => sample.segment is none)
 }
 
 // The sealed readings of each dive.
