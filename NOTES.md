@@ -18,9 +18,6 @@ SPEC.md is a brief, so these were decided here. The owner may want them otherwis
 8. **Should a file from another store be noticed?** Only if it clashes with this one's. Otherwise its
    readings, fixes or rate are taken as this logger's. The alternative is an id for the store in each
    file, which changes the format and how a lost `logger` file is replaced.
-9. **Can a hole in a sealed download be filled later?** No. The complete download is refused whole,
-   with its newer readings, until the lines in the hole are cut out of it. The alternative is to let
-   segments interleave.
 10. **Should a right fix be set aside for running backward by under two seconds?** It is, as SPEC.md
     says. That takes two fixes under two seconds apart, so the other one gives nearly the same times.
 11. **How many fixes are "occasional"?** Up to some tens of thousands, since each command judges them
@@ -40,10 +37,12 @@ SPEC.md is a brief, so these were decided here. The owner may want them otherwis
 7. Once a change has been reported as done, if one file of my store is lost, I'm told which, or my
    answers are unchanged. No change takes the place of a lost file, and putting its copy back mends
    the store. No file is ever rewritten or removed.
+8. The same readings give the same answers, however they were split into downloads and in whatever
+   order those came.
 
 ## Other rules
 - Downloads may overlap and arrive in any order. One is refused whole if it gives a sealed reading
-  another depth, or has a new reading between two that were sealed in one segment.
+  another depth. Filling a hole can deepen a dive, split one or join two.
 - A header is optional, but has to be `power_on,tick,depth_m` or `power_on,tick,time`, so that other
   units or columns aren't taken for these.
 - A download of readings has to end with a line ending, since one that was cut short could otherwise

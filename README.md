@@ -40,7 +40,7 @@ Each is written `divelog STORE COMMAND`, where STORE is a folder. Without a FILE
 | Command | What it does |
 |-|-|
 | `init [--ticks-per-second N] [--tolerance PPM]` | Makes a store. The defaults are 1 tick a second, and a drift of up to 10000 parts per million |
-| `seal [FILE]` | Stores lines of `power_on,tick,depth_m`, which have to be in order. It skips readings that it already has |
+| `seal [FILE]` | Stores lines of `power_on,tick,depth_m`, which have to be in order. It skips readings that it already has, and seals new ones wherever they fall |
 | `fix STAMP TIME` | Adds a fix. The time needs a `Z` or an offset |
 | `add-fixes [FILE]` | Adds lines of `power_on,tick,time` |
 | `withdraw NUMBER`, `restore NUMBER` | Stops using a fix, or undoes that |
@@ -60,6 +60,10 @@ the rest (src/sealed.stet has the layout). It then adds a receipt to `receipts/`
 files. A search reads only the segments' index. Five million readings take 16 MB, and about half a
 second to seal and a tenth to search.
 
+A reading that fills a hole is sealed with a copy of the segment around it, of up to 16,384 readings
+or about 50 KB. Queries use that in place of the old one, whose file stays as it is. Stores from
+before holes could be filled still open, but that version can't read what this one seals.
+
 Once a change has been reported as done, a file that's lost or damaged stops `verify`, and each
 command that needs it, until you put back a copy from the same store. A lost receipt is the
 exception: it changes no answer, so it isn't reported.
@@ -73,6 +77,13 @@ exception: it changes no answer, so it isn't reported.
 ## What's proved
 **Files**
 - The program never changes, renames or removes a file of the store. It only saves under a free name.
+
+**Filling a hole**
+- Given a segment's readings in order, a download that falls inside it is refused just when it gives
+  one of them another depth. Otherwise the readings that are taken as new are just those that the
+  segment lacks.
+- Merging those with the segment's loses, adds and alters none, and puts them in the logger's order.
+  Finding the segment, saving the result and using it in place of the old one are only tested.
 
 **Fixes**
 - Adding, withdrawing or restoring a fix, or changing the tolerance, does just that. No fix is lost,
@@ -112,6 +123,7 @@ and the start and end of each day.
   from a made-up logger whose true times are known (src/history.tests). What it prints has to keep
   rules 1 to 5 of NOTES.md, and to agree with a plain model (src/world.tests).
 - That readings come back as they went in, and in order, and which downloads are refused.
+- That the same readings give the same answers, however they're split into downloads and ordered.
 - Finding dives, their order and their lengths, and that a fix that's twice in one download is added once.
 - Where days start and end, around each change of the clocks in every zone from 1800 to 2039.
 - Parsing and printing, and that a download that's cut short never gives a wrong reading or fix.
@@ -122,6 +134,6 @@ and the start and end of each day.
 
 ## What's checked as it runs
 - Checksums, on every read, and that no file is missing from the numbers or from the newest
-  receipt's count, and no segments overlap.
+  receipt's count, and no segments in use overlap.
 - That a command holds the store's lock before it changes it, and that a time is only asked for a
   stamp that the logger has reached. A failure of either would be a bug, and stops the program.

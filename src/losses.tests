@@ -7,6 +7,7 @@ import ./old_stores
 table Change | arguments: Str                 | input: Str {
   seal       | "seal"                         | "3,0,0\n3,10,5\n"
   seal_again | "seal"                         | "1,10,4\n"
+  fill_hole  | "seal"                         | "1,20,18\n"
   fix        | "fix 2:0 2027-01-06T10:00:00Z" | ""
   add_fixes  | "add-fixes"                    | "1,70,2027-01-05T10:01:10Z\n"
   withdraw   | "withdraw 1"                   | ""

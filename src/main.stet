@@ -10,7 +10,7 @@ import ./input
 import ./journal { Entry }
 import ./odometer
 import ./rates { Rate, TicksPerSecond, Tolerance }
-import ./readings { Reading }
+import ./readings { ChangedDepth, Reading }
 import ./report { Outcome }
 import ./sealed
 import ./search { Period }
@@ -197,6 +197,7 @@ fn print_readings(dir: Path, in_dive: Stamp?) {
 fn verify(dir: Path) {
   log = Store.open(dir)
   log.check_receipts()
+  for stored in log.replaced { _ = log.readings_in(stored) }
   var count = 0
   for stored in log.segments { count += log.readings_in(stored).size }
   fixes = log.journal.filed.size
@@ -209,8 +210,6 @@ fn describe_refusal(refusal: store.Refusal) -> Text {
     :not_a_store => "there's no store in that folder. Make one with init"
     :already_made(rate) => "that store was already made, with --ticks-per-second {rate.ticks_per_second} --tolerance {rate.tolerance}"
     :no_dive(stamp) => "there's no dive at {stamp}"
-    :changes_reading(stamp) => "the reading at {stamp} is already sealed with another depth"
-    :inside_segment(stamp) => "the reading at {stamp} is new, but falls inside a sealed segment"
   }
 }
 
@@ -224,6 +223,10 @@ fn main() -> u8 {
     return match failure {
       store.Refusal(refusal) => complain(exit_refused, describe_refusal(refusal))
       input.BadLine(bad) => complain(exit_refused, "line {bad.number}: {bad.problem.message}")
+      ChangedDepth(changed) => complain(
+        exit_refused,
+        "the reading at {changed.stamp} is already sealed with another depth",
+      )
       journal.NoSuchFix(missing) => complain(exit_refused, "there's no fix {missing.number}")
       odometer.TooManyTicks(_) =>
         complain(exit_refused, "the power-ons add up to more than 10^15 ticks")

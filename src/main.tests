@@ -62,13 +62,41 @@ test "a download with a hole doesn't block the complete one" with scenarios {
   })
 }
 
+test "filling a hole can deepen a dive, split one or join two" with scenarios {
+  with_tool(() => {
+    _ = ok("init")
+    _ = ok("seal", "1,0,4\n1,200,4\n1,600,5\n")
+    (filling, dives) = each(
+      ("1,100,18\n", "1:0 18, 1:600 5"),
+      ("1,100,0\n", "1:0 4, 1:200 4, 1:600 5"),
+      ("1,400,1\n", "1:0 5"),
+    )
+    _ = ok("seal", filling)
+    rows = ok("dives").lines()[1..].map(line => line.words().list())
+    expect rows.map(row => "{row[0]} {row[2]}").join(", ") == dives
+  })
+}
+
+test "a hole can be filled in a full segment, and in the ones that replace it" with scenarios {
+  with_tool(() => {
+    _ = ok("init")
+    lines = List.filled_by(segments.max_readings + 3, tick => "1,{tick},{1 + tick % 2}.000\n")
+    _ = ok("seal", (lines[..5] + lines[7..]).join(""))
+    expect ok("seal", lines[5]) == "sealed 1 reading, 0 already stored\n"
+    expect ok("seal", lines.join("")) == "sealed 1 reading, 16,386 already stored\n"
+    expect stored_readings() == lines.join("").lines().join(" ")
+    expect ok("dives").lines()[1..] == ["1:0   4:33:06    2 m  unplaced  unknown"]
+    expect ok("verify") == "16,387 readings and 0 fixes are intact\n"
+  })
+}
+
 test "a download that disagrees with the store adds nothing" with scenarios {
   with_tool(() => {
     _ = ok("init")
     _ = ok("seal", "2,10,1\n2,20,2\n")
     (input, message) = each(
       ("1,0,0\n2,20,9\n", "the reading at 2:20 is already sealed with another depth"),
-      ("1,0,0\n2,15,1\n", "the reading at 2:15 is new, but falls inside a sealed segment"),
+      ("2,15,1\n2,20,9\n", "the reading at 2:20 is already sealed with another depth"),
       ("3,1,0\n3,0,0\n", "line 2: this reading doesn't come after the one before it"),
       ("3,1000000000000000,0\n", "the power-ons add up to more than 10^15 ticks"),
     )
@@ -218,6 +246,7 @@ test "the times at the ends of the calendar are accepted, and none beyond" with 
 table Change | arguments: Str {
   seal       | "log seal readings.csv"
   seal_other | "log seal other.csv"
+  fill_hole  | "log seal hole.csv"
   fix        | "log fix 2:0 2027-01-05T10:02:00Z"
   add_fixes  | "log add-fixes fixes.csv"
   withdraw   | "log withdraw 1"
@@ -226,6 +255,7 @@ table Change | arguments: Str {
 
 fn write_downloads() {
   scenarios.write_file("readings.csv", "1,200,1\n3,0,2\n")
+  scenarios.write_file("hole.csv", "1,60,9\n2,60,0\n")
   scenarios.write_file("other.csv", "3,0,9\n4,0,2\n")
   scenarios.write_file("fixes.csv", "2,0,2027-01-06T00:00:00Z\n3,0,2027-01-07T00:00:00Z\n")
 }
@@ -430,6 +460,47 @@ test "a file from another store is reported if it doesn't fit this one" with sce
     )
     expect run_command("log dives")
       == failed(3, "the store is damaged: {name} conflicts with another file")
+  })
+}
+
+test "another store's filled hole doesn't replace this one's readings" with scenarios {
+  with_store(() => {
+    for (command, input) in [("init", ""), ("seal", "1,0,0\n1,100,0\n"), ("seal", "1,50,7\n")] {
+      expect run_command("other {command}", input: input).exit_code == 0
+    }
+
+    name = "segments/00000002"
+    scenarios.write_file(
+      "log/{name}",
+      scenarios.read_file_bytes("other/{name}") else panic("it was saved"),
+    )
+    expect run_command("log dives")
+      == failed(3, "the store is damaged: {name} conflicts with another file")
+  })
+}
+
+test "verify still checks a segment that has been replaced" with scenarios {
+  with_store(() => {
+    _ = ok("seal", "2,60,9\n")
+    readings = ok("readings")
+    name = "segments/00000001"
+    var contents = scenarios.read_file_bytes("log/{name}") else panic("the store has it")
+    contents[contents.size - 1] ^= 1
+    scenarios.write_file("log/{name}", contents)
+    expect run_command("log verify") == failed(3, "the store is damaged: {name} fails its checksum")
+    expect ok("readings") == readings
+  })
+}
+
+test "two commands that fill one segment at once both keep their readings" with scenarios {
+  with_store(() => {
+    check_concurrent(
+      "log seal",
+      "log seal",
+      reads: state,
+      first_input: "1,20,3\n",
+      second_input: "1,70,5\n",
+    )
   })
 }
 

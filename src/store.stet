@@ -4,13 +4,16 @@
 //   segments/N    the segments that one command sealed
 //   fixes/N       one entry of the journal
 //   receipts/N    how many of those two kinds there were after a change
+//
+// A reading that falls inside a segment is sealed with all of that segment's readings, in segments
+// that replace it. So those in use never overlap, and a search still needs only their index.
 import bytes { Bytes }
 import io
 import ./dives { Dive, Finder }
 import ./journal { Entry, Journal, Review }
 import ./odometer { Odometer }
 import ./rates { Rate }
-import ./readings { Reading }
+import ./readings { Reading, merge, new_in }
 import ./receipts { Receipt }
 import ./sealed
 import ./segments { Segment }
@@ -20,17 +23,15 @@ const logger_file = "logger"
 const segment_series = "segments"
 const fix_series = "fixes"
 
-pub type Refusal =
-  | not_a_store
-  | already_made(Rate)
-  | changes_reading(Stamp)
-  | inside_segment(Stamp)
-  | no_dive(Stamp)
+pub type Refusal = not_a_store | already_made(Rate) | no_dive(Stamp)
 
 // The head of a file in segments/. The segments' blocks follow it in the same order.
-data SegmentIndex { segments: List<Segment> }
+data SegmentIndex { segments: List<Segment>, replaces: List<SegmentId> = [] }
 
 SegmentIndex is Bytes { is_saved = true }
+
+// With the checksum in it, a file from another store can't replace other readings than its own.
+data SegmentId { file_number: Size, first: Stamp, checksum: u32 }
 
 // A segment, and where its block is.
 pub data Stored { segment: Segment, file_number: Size, block_at: Size }
@@ -42,6 +43,7 @@ pub type Store {
   fix_files: Size = 0,
   pub readonly journal: Journal,
   pub readonly segments: List<Stored> = [],  // These are in the logger's order, and don't overlap.
+  pub readonly replaced: List<Stored> = [],  // No answer needs these, but `verify` checks them.
 }
 
 // Making the same store again succeeds, so that a run that was cut short can be repeated.
@@ -125,8 +127,11 @@ pub fn Store.check_receipts(self) { receipts.check_all(@folder) }
 
 fn Store.load_segments(edit self) {
   last_number = sealed.last_number(@folder, segment_series)
+  var replacing_files = Map<SegmentId, Text>()
   for file_number in @segment_files + 1..=last_number {
-    head = sealed.read_head<SegmentIndex>(@folder, sealed.name_in(segment_series, file_number))
+    name = sealed.name_in(segment_series, file_number)
+    head = sealed.read_head<SegmentIndex>(@folder, name)
+    for id in head.value.replaces { replacing_files[id] = name }
     var block_at = head.body_at
     for segment in head.value.segments {
       @segments.push(Stored { segment, file_number, block_at })
@@ -135,12 +140,28 @@ fn Store.load_segments(edit self) {
   }
 
   @segment_files = last_number
+  if not replacing_files.is_empty() { @retire(replacing_files) }
   @segments.sort_by(stored => (stored.segment.first.power_on, stored.segment.first.tick))
   for index in 1..@segments.size {
     if not @segments[index - 1].segment.last.is_before(@segments[index].segment.first) {
       fail sealed.damaged(@segments[index].file(), :conflict)
     }
   }
+}
+
+// Takes the segments that have been replaced out of use. Each has to be in the store.
+fn Store.retire(edit self, take replacing_files: Map<SegmentId, Text>) {
+  var in_use = List<Stored>()
+  for stored in replace(edit @segments, []) {
+    if replacing_files.swap_remove(stored.id()) is none {
+      in_use.push(stored)
+    } else {
+      @replaced.push(stored)
+    }
+  }
+
+  @segments = in_use
+  if replacing_files.values().first() is some(name) { fail sealed.damaged(name, :conflict) }
 }
 
 fn Store.load_journal(edit self) {
@@ -166,6 +187,10 @@ pub fn Store.record(edit self, entry: Entry) {
 }
 
 fn Stored.file(self) -> Text { sealed.name_in(segment_series, @file_number) }
+
+fn Stored.id(self) -> SegmentId {
+  SegmentId { file_number: @file_number, first: @segment.first, checksum: @segment.checksum }
+}
 
 // This needs only the segments' index, and reads no readings.
 pub fn Store.dives(self) -> List<Dive> {
@@ -194,15 +219,16 @@ pub fn Store.seal(edit self, readings: [Reading]) -> Int {
   var index = SegmentIndex { segments: [] }, body = List<u8>(), added = 0
   for run in readings.chunks_by(reading => (reading.stamp.power_on, @slot_of(reading.stamp))) {
     if @slot_of(run[0].stamp) is :inside(position) {
-      check_already_sealed(run, @readings_in(@segments[position]))
-      continue
-    }
+      saved = @readings_in(@segments[position])
+      unsealed = new_in(run, saved)
+      if unsealed.is_empty() { continue }
 
-    for part in run.chunks(segments.max_readings) {
-      (segment, block) = segments.pack(part, @journal.rate.ticks_per_second)
-      index.segments.push(segment)
-      body.append(block)
-      added += part.size
+      index.replaces.push(@segments[position].id())
+      @pack(merge(saved, unsealed), edit index, edit body)
+      added += unsealed.size
+    } else {
+      @pack(run, edit index, edit body)
+      added += run.size
     }
   }
 
@@ -217,6 +243,15 @@ pub fn Store.seal(edit self, readings: [Reading]) -> Int {
   added
 }
 
+// Adds readings from one power-on to the index and the body of a new file.
+fn Store.pack(self, readings: [Reading], edit index: SegmentIndex, edit body: List<u8>) {
+  for part in readings.chunks(segments.max_readings) {
+    (segment, block) = segments.pack(part, @journal.rate.ticks_per_second)
+    index.segments.push(segment)
+    body.append(block)
+  }
+}
+
 // Where a stamp falls among the segments, by their positions.
 type Slot = before(Size) | inside(Size)
 
@@ -224,12 +259,4 @@ fn Store.slot_of(self, stamp: Stamp) -> Slot {
   position = @segments.partition_point(stored => stored.segment.last.is_before(stamp))
   is_inside = @segments.get(position) is some(stored) and stored.segment.overlaps(stamp, stamp)
   if is_inside { :inside(position) } else { :before(position) }
-}
-
-fn check_already_sealed(readings: [Reading], saved: [Reading]) {
-  for reading in readings {
-    found = saved[saved.partition_point(other => other.stamp.is_before(reading.stamp))]
-    if found.stamp != reading.stamp { fail Refusal.inside_segment(reading.stamp) }
-    if found.depth != reading.depth { fail Refusal.changes_reading(reading.stamp) }
-  }
 }

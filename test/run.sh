@@ -41,6 +41,15 @@ expect_equal "$(cksum log/segments/*)" "$segments"
 "$PROGRAM" log readings | tail -n +2 | cut -d, -f1-3 | cmp - readings.csv
 expect_equal "$("$PROGRAM" log verify)" "5,000,000 readings and 25,000 fixes are intact"
 
+# A download with a hole in every power-on, and then the complete one, gives the same store.
+"$PROGRAM" holes init
+awk 'NR % 5000 < 70 || NR % 5000 > 2150' readings.csv | "$PROGRAM" holes seal > /dev/null
+expect_equal "$("$PROGRAM" holes seal readings.csv)" "sealed 2,081,000 readings, 2,919,000 already stored"
+cp log/fixes/* holes/fixes/
+for query in dives clock verify; do
+  expect_equal "$("$PROGRAM" holes $query | cksum)" "$("$PROGRAM" log $query | cksum)"
+done
+
 # A full disk under the output is a file that can't be written, whichever command it is.
 for command in verify fixes dives clock readings "withdraw 1"; do
   code=0
