@@ -105,6 +105,21 @@ test "a download that disagrees with the store adds nothing" with scenarios {
   })
 }
 
+test "a wild tick isn't sealed, and doesn't spoil the next power-on" with scenarios {
+  with_tool(() => {
+    _ = ok("init")
+    expect run_command("log seal", input: "1,0,0\n1,10,4\n1,4294967295,0\n2,0,0\n2,10,7\n")
+      == failed(1, "the reading at 1:4294967295 is more than 3,650 days into its power-on")
+    expect ok("seal", "1,0,0\n1,10,4\n2,0,0\n2,10,7\n") == "sealed 4 readings, 0 already stored\n"
+    _ = ok("fix 1:0 2027-01-05T10:00:00Z")
+    expect ok("fix 2:0 2027-01-06T10:00:00Z") == "fix 2: in use\n"
+
+    expect run_command("log seal", input: "2,20,7.5\n2,315360001,0\n")
+      == failed(1, "the reading at 2:315360001 is more than 3,650 days into its power-on")
+    expect ok("seal", "2,20,7.5\n2,315360000,0\n") == "sealed 2 readings, 0 already stored\n"
+  })
+}
+
 test "a download with other columns isn't sealed as ticks and meters" with scenarios {
   with_tool(() => {
     _ = ok("init")
