@@ -1,5 +1,6 @@
 // These tests run the real main on a simulated machine.
 import server/scenarios { CommandResult, check_all_or_nothing, check_concurrent, run_command }
+import ./old_stores
 import ./segments
 
 fn with_tool(scene: fn()) { scenarios.run(main, autostart: false, scene) }
@@ -117,6 +118,58 @@ test "a wild tick isn't sealed, and doesn't spoil the next power-on" with scenar
     expect run_command("log seal", input: "2,20,7.5\n2,315360001,0\n")
       == failed(1, "the reading at 2:315360001 is more than 3,650 days into its power-on")
     expect ok("seal", "2,20,7.5\n2,315360000,0\n") == "sealed 2 readings, 0 already stored\n"
+  })
+}
+
+// Where a reading is, from the last tick of its power-on's 3,650th day.
+type Lateness = early | last_allowed | one_over | far_over
+
+test "a download is refused just when a new reading is past 3,650 days, at any rate" (
+  ticks_per_second: TicksPerSecond,
+  lines: Set<(Bool, Lateness)>,
+) with scenarios {
+  limit = 3650 * 24 * 60 * 60 * ticks_per_second
+  stamps = lines
+    .map(
+      ((is_second, lateness)) => (
+        if is_second { 2 } else { 1 },
+        match lateness {
+          :early => 7
+          :last_allowed => limit
+          :one_over => limit + 1
+          :far_over => 1_000_000_000_000_000
+        },
+      )
+    )
+    .sorted()
+
+  with_tool(() => {
+    _ = ok("init --ticks-per-second {ticks_per_second}")
+    _ = ok("seal", "1,0,0\n1,10,0\n")
+    download = stamps.map(((power_on, tick)) => "{power_on},{tick},1\n").join("")
+    result = run_command("log seal", input: download)
+    if stamps.first_where(((_, tick)) => tick > limit) is some((power_on, tick)) {
+      expect result
+        == failed(1, "the reading at {power_on}:{tick} is more than 3,650 days into its power-on")
+      expect stored_readings() == "1,0,0.000 1,10,0.000"
+    } else {
+      expect result.exit_code == 0 and ok("readings").lines().size == 3 + stamps.size
+    }
+  })
+}
+
+test "a wild tick that's already sealed is read and skipped, but lets no other in" with scenarios {
+  with_tool(() => {
+    old_stores.write_two_downloads()
+    expect ok("seal", "2,4294967295,0\n") == "sealed 0 readings, 1 already stored\n"
+    expect ok("seal", "2,20,9\n2,4294967295,0\n") == "sealed 1 reading, 1 already stored\n"
+    for tick in [315_360_001, 4_294_967_296] {
+      expect run_command("log seal", input: "2,30,1\n2,{tick},0\n")
+        == failed(1, "the reading at 2:{tick} is more than 3,650 days into its power-on")
+    }
+
+    expect stored_readings().ends_with(" 2,10,7.000 2,20,9.000 2,4294967295,0.000")
+    expect ok("fix 2:4294967296 2027-01-05T10:00:00Z") == "fix 2: in use\n"
   })
 }
 
