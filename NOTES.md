@@ -12,9 +12,6 @@ SPEC.md is a brief, so these were decided here. The owner may want them otherwis
 4. **Is a dive with a fix on only one side bounded?** No. It's unplaced, and its one limit is shown.
 5. **What is a dive?** A run of readings at 0.5 m or deeper. A shallower reading ends it, and so
    does a power loss or a silence of more than five minutes.
-6. **Can a wrong reading be withdrawn?** No. So a wildly large tick, once sealed, makes its power-on
-   look that long for good, and fixes on both sides of it can't be used together. One near 10^15
-   makes the store refuse later downloads too. The alternative is a way to withdraw a download.
 8. **Should a file from another store be noticed?** Only if it clashes with this one's. Otherwise its
    readings, fixes or rate are taken as this logger's. The alternative is an id for the store in each
    file, which changes the format and how a lost `logger` file is replaced.
@@ -43,6 +40,11 @@ SPEC.md is a brief, so these were decided here. The owner may want them otherwis
 ## Other rules
 - Downloads may overlap and arrive in any order. One is refused whole if it gives a sealed reading
   another depth. Filling a hole can deepen a dive, split one or join two.
+- The limit of 3,650 days is only for new readings, and not for fixes or for readings that are already
+  sealed. A download with a malformed or misplaced line is refused for that line first.
+- A reading can't be withdrawn. So a wild tick that's sealed makes its power-on look that long for
+  good, and fixes on both sides of it may not be usable together. In an older store, one near 10^15
+  makes later downloads be refused too.
 - A header is optional, but has to be `power_on,tick,depth_m` or `power_on,tick,time`, so that other
   units or columns aren't taken for these.
 - A download of readings has to end with a line ending, since one that was cut short could otherwise

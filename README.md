@@ -54,6 +54,11 @@ Each is written `divelog STORE COMMAND`, where STORE is a folder. Without a FILE
 It exits with 1 if it refuses the input, 2 for a wrong command line, and 3 if a file can't be read
 or written or is damaged. A fix that's set aside is still stored, so that exits with 0.
 
+A download is refused whole if it gives a sealed reading another depth, or if a new reading is more
+than 3,650 days into its power-on, which at one tick a second is past tick 315360000. That catches a
+tick that was garbled as the battery died, so cut out the line that it names and seal the rest.
+**A smaller wild tick is sealed like any other,** and a reading can't be withdrawn.
+
 ## The files
 Each change adds one numbered file with checksums, to `segments/` for readings or to `fixes/` for
 the rest (src/sealed.stet has the layout). It then adds a receipt to `receipts/`, which counts those

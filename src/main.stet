@@ -10,7 +10,7 @@ import ./input
 import ./journal { Entry }
 import ./odometer
 import ./rates { Rate, TicksPerSecond, Tolerance }
-import ./readings { ChangedDepth, Reading }
+import ./readings { ChangedDepth, Reading, WildTick, max_days }
 import ./report { Outcome }
 import ./sealed
 import ./search { Period }
@@ -226,6 +226,10 @@ fn main() -> u8 {
       ChangedDepth(changed) => complain(
         exit_refused,
         "the reading at {changed.stamp} is already sealed with another depth",
+      )
+      WildTick(wild) => complain(
+        exit_refused,
+        "the reading at {wild.stamp} is more than {max_days.with_commas()} days into its power-on",
       )
       journal.NoSuchFix(missing) => complain(exit_refused, "there's no fix {missing.number}")
       odometer.TooManyTicks(_) =>

@@ -99,10 +99,24 @@ test "a download that disagrees with the store adds nothing" with scenarios {
       ("1,0,0\n2,20,9\n", "the reading at 2:20 is already sealed with another depth"),
       ("2,15,1\n2,20,9\n", "the reading at 2:20 is already sealed with another depth"),
       ("3,1,0\n3,0,0\n", "line 2: this reading doesn't come after the one before it"),
-      ("3,1000000000000000,0\n", "the power-ons add up to more than 10^15 ticks"),
+      (
+        "3,1000000000000000,0\n",
+        "the reading at 3:1000000000000000 is more than 3,650 days into its power-on",
+      ),
     )
     expect run_command("log seal", input: input) == failed(1, message)
     expect stored_readings() == "2,10,1.000 2,20,2.000"
+  })
+}
+
+test "a download that takes the store past 10^15 ticks adds nothing" with scenarios {
+  with_tool(() => {
+    _ = ok("init --ticks-per-second 1000000")
+    _ = ok("seal", List.filled_by(4, power_on => "{power_on},250000000000000,0\n").join(""))
+    before = stored_readings()
+    expect run_command("log seal", input: "4,1,0\n")
+      == failed(1, "the power-ons add up to more than 10^15 ticks")
+    expect stored_readings() == before
   })
 }
 
@@ -613,8 +627,7 @@ test "whichever files are lost with the rate, any that's left shows the damage" 
 
 test "the largest ticks and tolerance give times beyond the calendar, and no crash" with scenarios {
   with_tool(() => {
-    _ = ok("init --tolerance 500000")
-    _ = ok("seal", "1,0,5\n1,1000000000000000,5\n4294967295,0,5\n")
+    old_stores.write_largest_ticks()
     _ = ok(
       "fix {each("1:0", "1:1000000000000000", "4294967295:1000000000000000")} 2027-01-01T00:00:00Z"
     )

@@ -1,6 +1,6 @@
 // Stores as the first version of the program wrote them. Each file is given in base64.
 import codec
-import server/scenarios
+import server/scenarios { main_host }
 
 fn write_store(files: [(Str, Str)]) {
   for (name, contents) in files {
@@ -28,4 +28,18 @@ pub fn write_two_downloads() {
     ("fixes/00000001", "RElWRUxPRzEUAAAAAAAAAAAAAAAAAAAAX880ZsFNKaECxg3YxkMxOjAdAJVK5aIB"),
     ("fixes/00000002", "RElWRUxPRzEEAAAAAAAAAAAAAAAAAAAALjVw0sE5nAE="),
   ])
+}
+
+// It was made in log/ by:
+//   init --tolerance 500000
+//   seal  1,0,5  1,1000000000000000,5  4294967295,0,5
+pub fn write_largest_ticks() {
+  write_store([
+    ("logger", "RElWRUxPRzEKAAAAAAAAAAAAAAAAAAAAEcFcNYJRAzpeARogoQc="),
+    (
+      "segments/00000001",
+      "RElWRUxPRzGuAAAAAAAAACgAAAAAAAAAvfcssoHugaIFwJCHq0m7+Lv8+kMxOjAbEQr4sqIDlzDAkPi7GYgTQzE6MEMxOjAZiBNSMToxMDAwMDAwMDAwMDAwMDAwUjE6MTAwMDAwMDAwMDAwMDAwMFIxOjEwMDAwMDAwMDAwMDAwMDAYHUw0Mjk0OTY3Mjk1OjAbzPpPO6EDlzDAkPi7GYgTTDQyOTQ5NjcyOTU6MEw0Mjk0OTY3Mjk1OjBMNDI5NDk2NzI5NTowC4LzhgGd6QKIE4gT6wIAAAAAAAAAAACAxqR+jQMAgvOGAZ3pAYgTQQA=",
+    ),
+  ])
+  main_host().edit_disk(disk => { disk.folders["log/fixes"] = true })
 }

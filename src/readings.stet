@@ -1,4 +1,5 @@
-// Samples from the depth sensor, and how those of two downloads are put together.
+// Samples from the depth sensor, and the rules for adding a download's to those that are sealed.
+import ./rates { TicksPerSecond }
 import ./stamps { Stamp }
 
 pub type Meters = Decimal(3)
@@ -7,6 +8,19 @@ pub type Meters = Decimal(3)
 pub type Depth = Meters where -11_000 <= it <= 11_000
 
 pub data Reading { stamp: Stamp, depth: Depth }
+
+// A tick that's later than this is taken for one that was garbled as the battery died.
+pub const max_days = 3650
+
+pub data WildTick { stamp: Stamp }
+
+// This is only for readings that are new, since an older store may hold any tick.
+pub fn check_ticks(unsealed: [Reading], ticks_per_second: TicksPerSecond) {
+  last_allowed = max_days * 24 * 60 * 60 * ticks_per_second
+  if unsealed.first_where(reading => reading.stamp.tick > last_allowed) is some(wild) {
+    fail WildTick { stamp: wild.stamp }
+  }
+}
 
 // A download gives a sealed reading another depth.
 pub data ChangedDepth { stamp: Stamp }

@@ -13,7 +13,7 @@ import ./dives { Dive, Finder }
 import ./journal { Entry, Journal, Review }
 import ./odometer { Odometer }
 import ./rates { Rate }
-import ./readings { Reading, merge, new_in }
+import ./readings { Reading, check_ticks, merge, new_in }
 import ./receipts { Receipt }
 import ./sealed
 import ./segments { Segment }
@@ -223,10 +223,12 @@ pub fn Store.seal(edit self, readings: [Reading]) -> Int {
       unsealed = new_in(run, saved)
       if unsealed.is_empty() { continue }
 
+      check_ticks(unsealed, @journal.rate.ticks_per_second)
       index.replaces.push(@segments[position].id())
       @pack(merge(saved, unsealed), edit index, edit body)
       added += unsealed.size
     } else {
+      check_ticks(run, @journal.rate.ticks_per_second)
       @pack(run, edit index, edit body)
       added += run.size
     }
