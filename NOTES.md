@@ -1,25 +1,7 @@
 # Notes
 
 ## Open questions
-SPEC.md is a brief, so these were decided here. The owner may want them otherwise.
-1. **How far can the logger's clock drift?** No range is safe without a limit, so each store has a
-   tolerance, which is 1% unless the owner sets another. A fix that needs more drift than that is
-   set aside too, though SPEC.md only asks this for one that makes time run backward.
-2. **Which of two conflicting fixes is wrong?** The one that arrived later is set aside, and its
-   reason names the other. If the earlier one was the bad one, withdraw it.
-3. **Is a dive far from its fix still timed?** Yes, if its power-on has a fix in use. Its margin
-   grows with the distance.
-4. **Is a dive with a fix on only one side bounded?** No. It's unplaced, and its one limit is shown.
-5. **What is a dive?** A run of readings at 0.5 m or deeper. A shallower reading ends it, and so
-   does a power loss or a silence of more than five minutes.
-8. **Should a file from another store be noticed?** Only if it clashes with this one's. Otherwise its
-   readings, fixes or rate are taken as this logger's. The alternative is an id for the store in each
-   file, which changes the format and how a lost `logger` file is replaced.
-10. **Should a right fix be set aside for running backward by under two seconds?** It is, as SPEC.md
-    says. That takes two fixes under two seconds apart, so the other one gives nearly the same times.
-11. **How many fixes are "occasional"?** Up to some tens of thousands, since each command judges them
-    all again. 25,000 take under 0.3 s, or 3 s if they're in one power-on whose clock is just outside
-    its tolerance. 200,000 that arrived newest first take 25 s. More would need another structure.
+None.
 
 ## Rules that must always hold
 1. A reading that I've stored is never changed or lost, whatever I do with fixes.
@@ -38,6 +20,10 @@ SPEC.md is a brief, so these were decided here. The owner may want them otherwis
    order those came.
 
 ## Other rules
+- A dive is a run of readings at 0.5 m or deeper. A shallower reading ends it, and so does a power
+  loss or a silence of more than five minutes.
+- A dive is timed if its power-on has a fix in use, however far away, and its margin grows with the
+  distance. One with a fix on only one side is unplaced, and its one limit is shown.
 - Downloads may overlap and arrive in any order. One is refused whole if it gives a sealed reading
   another depth. Filling a hole can deepen a dive, split one or join two.
 - The limit of 3,650 days is only for new readings, and not for fixes or for readings that are already
@@ -51,10 +37,20 @@ SPEC.md is a brief, so these were decided here. The owner may want them otherwis
   seal a wrong depth. A download of fixes only needs one after an offset with no minutes, such as `+10`.
 - A power-on is under 2^32, the store's power-ons add up to at most 10^15 ticks, and a clock ticks
   from 1 to 1,000,000 times a second. A depth is within 11,000 m of 0, with at most three decimals.
-- The ticks in a second are fixed when a store is made. The tolerance can be up to 50%.
+- The ticks in a second are fixed when a store is made. The tolerance for drift is 1% unless the owner
+  sets another, of up to 50%. A fix that needs more drift than that is set aside.
 - `init` refuses a store that has lost its `logger` file. If there's no copy, make another store with
   the same options, and copy that one's. A damaged receipt can just be deleted.
 - A change whose receipt can't be written exits with 3, though it's stored. Repeating it is safe.
+- A file from another store is only noticed if it clashes with this one's. Otherwise its readings,
+  fixes or rate are taken as this logger's.
+- Of two conflicting fixes, the one that arrived later is set aside, and its reason names the other.
+  If the earlier one was the bad one, withdraw it.
+- A fix that runs backward by under two seconds is set aside, even if it's right. That takes two
+  fixes under two seconds apart, so the other one gives nearly the same times.
+- A store is meant for up to some tens of thousands of fixes, since each command judges them all
+  again. 25,000 take under 0.3 s, or 3 s if they're in one power-on whose clock is just outside its
+  tolerance. 200,000 that arrived newest first take 25 s.
 - A fix is trusted to within a second, so every range is two seconds wider at each end.
 - A fix is also set aside if it gives a tick a second time, or leaves too little time for the ticks
   that the logger ran. So new readings can set a fix aside, and `seal` says when they do.
