@@ -84,9 +84,8 @@ exception: it changes no answer, so it isn't reported.
 - The program never changes, renames or removes a file of the store. It only saves under a free name.
 
 **Filling a hole**
-- Given a segment's readings in order, a download that falls inside it is refused just when it gives
-  one of them another depth. Otherwise the readings that are taken as new are just those that the
-  segment lacks.
+- Comparing a download with a segment's readings, if those are in order, fails just when it gives one
+  of them another depth. Otherwise it finds just the readings that the segment lacks.
 - Merging those with the segment's loses, adds and alters none, and puts them in the logger's order.
   Finding the segment, saving the result and using it in place of the old one are only tested.
 
@@ -127,7 +126,8 @@ and the start and end of each day.
 - The whole program, on drawn histories of downloads, fixes, withdrawals, restores and tolerances
   from a made-up logger whose true times are known (src/history.tests). What it prints has to keep
   rules 1 to 5 of NOTES.md, and to agree with a plain model (src/world.tests).
-- That readings come back as they went in, and in order, and which downloads are refused.
+- That readings come back as they went in, and in order, and which downloads are refused, including
+  for a wild tick.
 - That the same readings give the same answers, however they're split into downloads and ordered.
 - Finding dives, their order and their lengths, and that a fix that's twice in one download is added once.
 - Where days start and end, around each change of the clocks in every zone from 1800 to 2039.
@@ -135,7 +135,7 @@ and the start and end of each day.
 - That a kill, a power cut or a failing disk leaves all of a change or none, and that two commands
   at once act as if one ran after the other. These run on a simulated machine.
 - That damage is reported, and that after each kind of change, losing any one file is reported or
-  changes no answer (src/losses.tests).
+  changes no answer (src/losses.tests). That includes a store that the first version wrote.
 
 ## What's checked as it runs
 - Checksums, on every read, and that no file is missing from the numbers or from the newest

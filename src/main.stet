@@ -120,7 +120,7 @@ fn change_store<E>(dir: Path, change: fn(edit Store) -> Outcome fails E) {
   before = log.review().verdicts
   outcome = change(edit log)
   text = report.change(outcome, log.journal, before, log.review().verdicts)
-  log.finish_change()  // A slow reader of the output mustn't hold up other commands.
+  log.finish_change()  // This unlocks it, so a slow reader of the output holds up no other command.
   io.with_stdout(print => print(text))
 }
 
