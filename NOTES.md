@@ -10,7 +10,8 @@ None.
    fix gives the times that I'd have had without it.
 4. A power-on with no fix is never given an exact time.
 5. If my fixes are right and the clock is within its tolerance, the true time is inside every range
-   that I'm shown, and a search by date never misses a dive that happened on that date.
+   that I'm shown, and a search by date with `dives` never misses a dive that happened on that date,
+   unless my `--min-depth` drops it.
 6. A crash or a power cut leaves all of a command's change or none of it, and a damaged file is
    reported and never read as data.
 7. Once a change has been reported as done, if one file of my store is lost, I'm told which, or my
@@ -18,10 +19,26 @@ None.
    the store. No file is ever rewritten or removed.
 8. The same readings give the same answers, however they were split into downloads and in whatever
    order those came.
+9. Every dive is counted in exactly one row of `days`. If my fixes are right and the clock is within
+   its tolerance, it truly started on one of that row's days. So my true count for any dates is at
+   least the total, and at most the total plus the "perhaps".
+10. Whatever the options, no fix adds, drops, splits or joins a dive.
 
 ## Other rules
 - A dive is a run of readings at 0.5 m or deeper. A shallower reading ends it, and so does a power
   loss or a silence of more than five minutes.
+- `--min-depth` then drops each dive whose greatest depth is less, and `--join` then joins neighbors
+  in one power-on that are at most that far apart, by ticks at the store's rate. Dates apply last.
+- A joined dive has its first part's stamp and its parts' greatest depth. Its length and its readings
+  include all that lies between them, even a dive that was dropped.
+- `readings` exits with 2 if it has either option without `--dive`, even if the value is 0.
+- A dive's possible days go from the earliest to the latest local date in the range of its first
+  reading, to the millisecond. If the clocks go back across midnight, those needn't be at its ends.
+- Rows of `days` are in order of first day, and then of last day. Having no first day sorts before any
+  date, and having no last day after. Dates only choose the rows, and never alter one.
+- A row's TIME adds up the lengths as `dives` prints them, each to the nearest second. Its first and
+  last dives go by the logger's order. IN and OUT drop the seconds without rounding, so a start at
+  08:10:59.6 is 08:10 there, and 08:11:00 in `dives`.
 - A dive is timed if its power-on has a fix in use, however far away, and its margin grows with the
   distance. One with a fix on only one side is unplaced, and its one limit is shown.
 - Downloads may overlap and arrive in any order. One is refused whole if it gives a sealed reading
@@ -61,6 +78,7 @@ None.
 - Between two fixes of one power-on, time runs evenly. Beyond them, it runs at the drift from the
   first to the last, unless they're within two seconds of showing none.
 - A dive's length runs from its first reading under water to its last.
-- A time outside the years 0 to 9999 is printed as `before-0000` or `after-9999`.
+- A time or a day outside the years 0 to 9999 is printed as `before-0000` or `after-9999`.
 - If a zone's clocks go back across midnight, a search for either day covers the time that they share.
-- A time is printed in UTC if its zone's offset then wasn't a whole number of minutes.
+- A time is printed in UTC if its zone's offset then wasn't a whole number of minutes. `days`
+  prints no offset, so its days and times are always local.
