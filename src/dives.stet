@@ -44,8 +44,7 @@ pub fn Finder.add_segment(edit self, first: Stamp, last: Stamp, dives: [Dive]) {
 
 fn Finder.add(edit self, next: Dive) {
   if @is_under_water and @dives.last() is some(dive) and @is_unbroken(dive.last, next.first) {
-    max_depth = max(dive.max_depth, next.max_depth)
-    @dives[@dives.size - 1] = Dive { first: dive.first, last: next.last, max_depth }
+    @dives[@dives.size - 1] = dive.through(next)
   } else {
     @dives.push(next)
   }
@@ -59,6 +58,11 @@ pub fn find(readings: [Reading], ticks_per_second: TicksPerSecond) -> List<Dive>
   var finder = Finder(ticks_per_second)
   for reading in readings { finder.add_reading(reading) }
   finder.dives
+}
+
+// Makes one dive of this and a later one in its power-on.
+pub fn Dive.through(self, later: Dive) -> Dive {
+  Dive { first: @first, last: later.last, max_depth: max(@max_depth, later.max_depth) }
 }
 
 pub fn Dive.has(self, stamp: Stamp) -> Bool {

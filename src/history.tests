@@ -8,7 +8,7 @@ import ./fixes { Fix }
 import ./helpers { at }
 import ./main
 import ./stamps { Stamp }
-import ./world { Download, Sample, Told, World, ns_per_ms, pick }
+import ./world { Download, Habit, Sample, Told, World, ns_per_ms, pick }
 
 fn ok(arguments: Str, input: Str = "") -> Text {
   result = run_command(arguments, input: input)
@@ -87,13 +87,40 @@ fn seal(edit world: World, download: Download) {
 
 // Rule 1, and the order in rule 2.
 fn expect_readings_kept(world: World) {
-  expect ok("log readings").lines()[1..].map(line => line.split(',').list()[..3].join(","))
-    == world.sealed().map(reading_line)
+  expect_readings_listed("", world.sealed())
+  expect_dives_listed("", world.dives())
+}
 
-  expect rows(ok("log dives")).map(row => (row[0], row[2])) == world.dives().map(dive => {
-    deepest = dive.map(sample => sample.depth).max() else panic("a dive has a reading")
-    ("{dive[0].stamp}", "{deepest.text().without_trailing_zeros()} m")
-  })
+fn expect_readings_listed(options: Str, samples: [Sample]) {
+  expect ok("log readings {options}")
+      .lines()[1..]
+      .map(line => line.split(',').list()[..3].join(","))
+    == samples.map(reading_line)
+}
+
+fn expect_dives_listed(options: Str, dives: [List<Sample>]) {
+  expect rows(ok("log dives {options}")).map(row => (row[0], row[2]))
+    == dives.map(dive => ("{dive[0].stamp}", greatest_depth(dive)))
+}
+
+fn greatest_depth(samples: [Sample]) -> Text {
+  deepest = samples.map(sample => sample.depth).max() else panic("a dive has a reading")
+  "{deepest.text().without_trailing_zeros()} m"
+}
+
+// Rule 10: the model's dives take no notice of fixes.
+fn expect_dives_counted(world: World, habit: Habit) {
+  dives = world.counted_dives(habit)
+  expect_dives_listed(habit.options(), dives)
+  expect_lengths(world, habit.options(), dives, shown_readings())
+  for sample in world.sealed() {
+    options = "--dive {sample.stamp} {habit.options()}"
+    if dives.first_where(dive => dive.has(sample)) is some(dive) {
+      expect_readings_listed(options, dive)
+    } else {
+      expect run_command("log readings {options}").exit_code == 1
+    }
+  }
 }
 
 // Rule 3: every fix is kept, and one is set aside just when it conflicts with an earlier one that's
@@ -247,8 +274,8 @@ fn expect_drift_corrected(shown: Printed, world: World, in_use: [Fix]) {
 }
 
 // A dive lasts from its first reading's time to its last's, or if they have none, for its ticks.
-fn expect_lengths(world: World, readings: [Printed]) {
-  lengths = world.dives().map(dive => {
+fn expect_lengths(world: World, options: Str, dives: [List<Sample>], readings: [Printed]) {
+  lengths = dives.map(dive => {
     (first, last) = (dive[0].stamp, dive[dive.size - 1].stamp)
     times = readings
       .filter(shown => shown.stamp == first or shown.stamp == last)
@@ -260,7 +287,7 @@ fn expect_lengths(world: World, readings: [Printed]) {
     }
   })
 
-  shown_seconds = rows(ok("log dives")).map(row => {
+  shown_seconds = rows(ok("log dives {options}")).map(row => {
     [hours, minutes, seconds] =
       row[1].split(':').filter_map(part => part.to_int()) else panic("that isn't a length")
     hours * 3600 + minutes * 60 + seconds
@@ -274,7 +301,7 @@ fn expect_rules_kept(world: World, zone_name: Str) -> Bool {
   expect_readings_kept(world)
   in_use = expect_fixes_judged(world)
   listings = all_shown(zone_name)
-  expect_lengths(world, listings[0])
+  expect_lengths(world, "", world.dives(), listings[0])
   for listed in listings {
     expect_time_goes_forward(listed)
     for shown in listed { expect_no_invented_time(shown, in_use) }
@@ -334,5 +361,16 @@ test "any history of commands keeps the rules" (seed: u64) with scenarios {
 
     set_tolerance(edit world, world.worst_drift())
     expect expect_rules_kept(world, zone_name)
+  })
+}
+
+test "whatever the fixes, the options give the model's dives" (seed: u64) with scenarios {
+  set_time_limit(120s)
+  var rng = random.new(seed), world = World.draw(edit rng)
+  habit = Habit.draw(edit rng)
+  scenarios.run(main.main, autostart: false, () => {
+    _ = ok("log init --ticks-per-second {world.ticks_per_second}")
+    for _ in 0..rng.below(24) { run_any_command(edit world, edit rng) }
+    expect_dives_counted(world, habit)
   })
 }

@@ -5,6 +5,7 @@ import system
 import time
 import tzdata
 import zone { Zone }
+import ./counting { Counting, JoinSeconds, MinDepth }
 import ./fixes { Fix }
 import ./input
 import ./journal { Entry }
@@ -58,10 +59,12 @@ data Init {
 }
 
 data Search {
-  on: time.Date?,          // one day, as YYYY-MM-DD
-  from: time.Date?,        // the first day
-  to: time.Date?,          // the last day
-  zone: ZoneName = "UTC",  // the time zone of the days and times
+  on: time.Date?,           // one day, as YYYY-MM-DD
+  from: time.Date?,         // the first day
+  to: time.Date?,           // the last day
+  zone: ZoneName = "UTC",   // the time zone of the days and times
+  min_depth: MinDepth = 0,  // drop each dive that's shallower than this
+  join: JoinSeconds = 0,    // then join those that are at most this far apart
 }
   where on is none or (from is none and to is none), "--on can't be used with --from or --to",
     not (from is some(first) and to is some(last) and last < first), "--from is after --to"
@@ -71,7 +74,17 @@ data Display {
 }
 
 data Export {
-  dive: Stamp?,  // only the dive that has this POWER_ON:TICK
+  dive: Stamp?,          // only the dive that has this POWER_ON:TICK
+  min_depth: MinDepth?,  // drop each dive that's shallower than this
+  join: JoinSeconds?,    // then join those that are at most this far apart
+}
+  where dive is not none or (min_depth is none and join is none),
+    "--min-depth and --join need --dive"
+
+fn Search.counting(self) -> Counting { Counting { min_depth: @min_depth, join: @join } }
+
+fn Export.counting(self) -> Counting {
+  Counting { min_depth: @min_depth else 0, join: @join else 0 }
 }
 
 type ZoneName = Text where tzdata.load(it) is not none, "must be a name such as Australia/Hobart"
@@ -80,10 +93,18 @@ Options is cli.Cli { store as "STORE", command as "COMMAND" }
 Init is cli.Cli { tolerance as "--tolerance PPM" }
 
 Display is cli.Cli { zone as "--zone NAME" }
-Export is cli.Cli { dive as "--dive STAMP" }
+
+Export is cli.Cli {
+  dive as "--dive STAMP", min_depth as "--min-depth METERS", join as "--join SECONDS"
+}
 
 Search is cli.Cli {
-  on as "--on DATE", from as "--from DATE", to as "--to DATE", zone as "--zone NAME"
+  on as "--on DATE",
+  from as "--from DATE",
+  to as "--to DATE",
+  zone as "--zone NAME",
+  min_depth as "--min-depth METERS",
+  join as "--join SECONDS"
 }
 
 // A wrong command line exits with 2.
@@ -103,7 +124,7 @@ fn run(dir: Path, command: Command) {
     :fixes => print_fixes(dir)
     :dives(wanted) => print_dives(dir, wanted)
     :clock(display) => print_clock(dir, load_zone(display.zone))
-    :readings(export) => print_readings(dir, export.dive)
+    :readings(export) => print_readings(dir, export.dive, export.counting())
     :verify => verify(dir)
   }
 }
@@ -165,7 +186,7 @@ fn print_dives(dir: Path, wanted: Search) {
   local = load_zone(wanted.zone)
   period = Period.of_days(wanted.on else wanted.from, wanted.on else wanted.to, local)
   log = Store.open(dir)
-  found = search.dives_in(period, log.dives(), log.review().timeline)
+  found = search.dives_in(period, log.dives(wanted.counting()), log.review().timeline)
   io.with_stdout(print => print(report.dives_table(found, log.journal.rate, local)))
 }
 
@@ -174,10 +195,10 @@ fn print_clock(dir: Path, local: Zone) {
   io.with_stdout(print => print(report.clock_table(timeline, local)))
 }
 
-fn print_readings(dir: Path, in_dive: Stamp?) {
+fn print_readings(dir: Path, in_dive: Stamp?, counting: Counting) {
   log = Store.open(dir)
   timeline = log.review().timeline
-  dive = if in_dive is some(stamp) { some(log.dive_at(stamp)) } else { none }
+  dive = if in_dive is some(stamp) { some(log.dive_at(stamp, counting)) } else { none }
   io.with_stdout(print => {
     print(report.readings_header)
     for stored in log.segments {

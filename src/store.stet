@@ -9,6 +9,7 @@
 // that replace it. So those in use never overlap, and a search still needs only their index.
 import bytes { Bytes }
 import io
+import ./counting { Counting }
 import ./dives { Dive, Finder }
 import ./journal { Entry, Journal, Review }
 import ./odometer { Odometer }
@@ -193,17 +194,17 @@ fn Stored.id(self) -> SegmentId {
 }
 
 // This needs only the segments' index, and reads no readings.
-pub fn Store.dives(self) -> List<Dive> {
+pub fn Store.dives(self, counting: Counting) -> List<Dive> {
   var finder = Finder(@journal.rate.ticks_per_second)
   for Stored { segment, .. } in @segments {
     finder.add_segment(segment.first, segment.last, segment.dives)
   }
 
-  finder.dives
+  counting.apply(finder.dives, @journal.rate.ticks_per_second)
 }
 
-pub fn Store.dive_at(self, stamp: Stamp) -> Dive {
-  @dives().first_where(dive => dive.has(stamp)) else fail Refusal.no_dive(stamp)
+pub fn Store.dive_at(self, stamp: Stamp, counting: Counting) -> Dive {
+  @dives(counting).first_where(dive => dive.has(stamp)) else fail Refusal.no_dive(stamp)
 }
 
 pub fn Store.readings_in(self, stored: Stored) -> List<Reading> {

@@ -115,6 +115,39 @@ pub fn World.dives(self) -> List<List<Sample>> {
   dives
 }
 
+// The options that say what counts as a dive.
+pub data Habit { min_depth: Depth, join: Int }
+
+pub fn Habit.draw(edit rng: Rng) -> Habit {
+  Habit {
+    min_depth: pick<Depth>(edit rng, [0, 0.501, 3, 3.001]),
+    join: pick(edit rng, [0, 300, 320, 600, 4000, 86_400]),
+  }
+}
+
+pub fn Habit.options(self) -> Text { "--min-depth {@min_depth} --join {@join}" }
+
+// The sealed readings of each dive that counts.
+pub fn World.counted_dives(self, habit: Habit) -> List<List<Sample>> {
+  sealed = @sealed()
+  kept = @dives().filter(dive => dive.any(sample => sample.depth >= habit.min_depth))
+  var dives = List<List<Sample>>(), first = 0
+  for index, part in kept {
+    end = part[part.size - 1]
+    goes_on = kept.get(index + 1) is some(next)
+      and next[0].stamp.power_on == end.stamp.power_on
+      and next[0].stamp.tick - end.stamp.tick <= habit.join * @ticks_per_second
+    if goes_on { continue }
+
+    from = sealed.find(kept[first][0]) else panic("it's sealed")
+    to = sealed.find(end) else panic("it's sealed")
+    dives.push(copy sealed[from..=to])
+    first = index + 1
+  }
+
+  dives
+}
+
 // Most are right to within a second. It may be at a reading or anywhere else, or repeat an old fix.
 pub fn World.draw_fix(self, edit rng: Rng) -> Fix {
   if rng.below(8) == 0 and rng.choice(@told) is some(told) { return told.fix }
