@@ -19,6 +19,23 @@ pub type Day = Int where before_calendar <= it <= after_calendar
 // The days from `first` to `last`, including both. None means that there's no limit.
 pub data Days { first: Day?, last: Day? }
 
+pub fn Days.of_dates(first: time.Date?, last: time.Date?) -> Days {
+  Days { first: first?.day_number(), last: last?.day_number() }
+}
+
+// Having no first day comes before any day, and having no last day after.
+pub fn Days.bounds(self) -> (Int, Int) { (@first else Int.min_value(), @last else Int.max_value()) }
+
+pub fn Days.overlaps(self, other: Days) -> Bool {
+  ((first, last), (other_first, other_last)) = (@bounds(), other.bounds())
+  first <= other_last and other_first <= last
+}
+
+pub fn Days.covers(self, other: Days) -> Bool {
+  ((first, last), (other_first, other_last)) = (@bounds(), other.bounds())
+  first <= other_first and other_last <= last
+}
+
 // From the earliest local date in a range to the latest. If the clocks go back across midnight,
 // those may be on either side of that change, and not at the range's ends.
 pub fn Days.possible(placed: Placement, local: Zone) -> Days {

@@ -5,7 +5,7 @@ fn load(name: Str) -> Zone { tzdata.load(name) else panic("there's such a zone")
 fn ms(text: Str) -> Int { (time.parse(text) else panic("that isn't a time")).ms() }
 
 fn days(first: Str, last: Str) -> Days {
-  Days { first: time.Date.parse(first)?.day_number(), last: time.Date.parse(last)?.day_number() }
+  Days.of_dates(time.Date.parse(first), time.Date.parse(last))
 }
 
 test "a range's days go by its limits, to the millisecond" {

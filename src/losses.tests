@@ -52,7 +52,7 @@ fn files() -> Map<Text, List<u8>> {
 }
 
 fn answers() -> List<CommandResult> {
-  ["verify", "readings", "dives", "fixes", "clock"].map(query => run_command("log {query}"))
+  ["verify", "readings", "dives", "days", "fixes", "clock"].map(query => run_command("log {query}"))
 }
 
 fn expect_every_loss_told_or_harmless() {

@@ -5,7 +5,9 @@ import system
 import time
 import tzdata
 import zone { Zone }
+import ./account { Account }
 import ./counting { Counting, JoinSeconds, MinDepth }
+import ./days { Days }
 import ./fixes { Fix }
 import ./input
 import ./journal { Entry }
@@ -46,6 +48,7 @@ type Command =
   | tolerance(ppm: Tolerance)           // change how far the clock may drift
   | fixes                               // list the fixes, and why any is set aside
   | dives(Search)                       // list the dives that may have happened on some dates
+  | days(Search)                        // add up the dives by the day that they started
   | clock(Display)                      // show how each power-on maps to real time
   | readings(Export)                    // print the readings and their times as CSV
   | verify                              // check every byte of the store
@@ -123,6 +126,7 @@ fn run(dir: Path, command: Command) {
     :tolerance(ppm) => record(dir, :set_tolerance(ppm), :tolerance)
     :fixes => print_fixes(dir)
     :dives(wanted) => print_dives(dir, wanted)
+    :days(wanted) => print_days(dir, wanted)
     :clock(display) => print_clock(dir, load_zone(display.zone))
     :readings(export) => print_readings(dir, export.dive, export.counting())
     :verify => verify(dir)
@@ -188,6 +192,14 @@ fn print_dives(dir: Path, wanted: Search) {
   log = Store.open(dir)
   found = search.dives_in(period, log.dives(wanted.counting()), log.review().timeline)
   io.with_stdout(print => print(report.dives_table(found, log.journal.rate, local)))
+}
+
+fn print_days(dir: Path, wanted: Search) {
+  local = load_zone(wanted.zone)
+  asked = Days.of_dates(wanted.on else wanted.from, wanted.on else wanted.to)
+  log = Store.open(dir)
+  found = Account.of(asked, log.dives(wanted.counting()), log.review().timeline, local)
+  io.with_stdout(print => print(report.days_table(found, local)))
 }
 
 fn print_clock(dir: Path, local: Zone) {

@@ -1,11 +1,12 @@
 // The words and tables that the commands print.
 import unicode
 import zone { Zone }
+import ./account { Account, Tally }
 import ./fixes { Conflict }
 import ./journal { Journal, Verdict }
 import ./placement { Placement }
 import ./rates { Drift, Rate }
-import ./readings { Reading }
+import ./readings { Depth, Reading }
 import ./search { PlacedDive }
 import ./stamps { Stamp }
 import ./time_text
@@ -84,13 +85,42 @@ pub fn dives_table(dives: [PlacedDive], rate: Rate, local: Zone) -> Text {
     rows.push([
       "{placed.dive.first}",
       time_text.length(placed.length(rate)),
-      "{placed.dive.max_depth.text().without_trailing_zeros()} m",
+      depth_text(placed.dive.max_depth),
       placed.start.status(),
       time_text.placement(placed.start, local),
     ])
   }
 
   unicode.format_table(rows, [:left, :right, :right])
+}
+
+fn depth_text(depth: Depth) -> Text { "{depth.text().without_trailing_zeros()} m" }
+
+pub fn days_table(account: Account, local: Zone) -> Text {
+  var rows: List<List<Text>> = [["DAY", "DIVES", "TIME", "DEPTH", "IN", "OUT"]]
+  for row in account.rows {
+    rows.push([
+      time_text.dates(row.days),
+      "{row.tally.dives}",
+      time_text.duration(row.tally.seconds),
+      depth_text(row.max_depth),
+      minute_cell(row.time_in, local),
+      minute_cell(row.time_out, local),
+    ])
+  }
+
+  var text = unicode.format_table(rows, [:left, :right, :right, :right])
+  text.add(tally_line("total", account.total))
+  if account.perhaps.dives > 0 { text.add(tally_line("perhaps also", account.perhaps)) }
+  text
+}
+
+fn minute_cell(ms: Int?, local: Zone) -> Text {
+  ms.map(known => time_text.local_minute(known, local)) else "-"
+}
+
+fn tally_line(label: Str, tally: Tally) -> Text {
+  "{label}: {tally.dives.with_noun("dive", "dives")}, {time_text.duration(tally.seconds)}\n"
 }
 
 // A row for each power-on that has a reading or a fix in use.

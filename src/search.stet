@@ -39,6 +39,10 @@ spec fn Period.reaches(self, earliest: Int?, latest: Int?) -> Bool {
 
 pub data PlacedDive { dive: Dive, start: Placement, end: Placement }
 
+pub fn PlacedDive.of(dive: Dive, timeline: Timeline) -> PlacedDive {
+  PlacedDive { dive, start: timeline.place(dive.first), end: timeline.place(dive.last) }
+}
+
 // In milliseconds. It's corrected for drift if the dive is timed.
 pub fn PlacedDive.length(self, rate: Rate) -> Int {
   if (@start.time(), @end.time()) is (some(start), some(end)) { return end - start }
@@ -82,11 +86,7 @@ pub fn dives_in(period: Period, dives: [Dive], timeline: Timeline) -> List<Place
   }
 
   dives
-    .map(dive => PlacedDive {
-      dive,
-      start: timeline.place(dive.first),
-      end: timeline.place(dive.last),
-    })
+    .map(dive => PlacedDive.of(dive, timeline))
     .filter(placed => period.may_overlap(placed.start, placed.end))
 }
 

@@ -1,19 +1,17 @@
 // Writes times for people. Limits are rounded outward, so a range never claims more than is known.
 import time
 import zone { Zone }
+import ./days { Day, Days, after_calendar, before_calendar }
 import ./placement { Placement }
+
+const too_early = "before-0000"
+const too_late = "after-9999"
 
 pub fn utc(ms: Int) -> Text { beyond_calendar(ms) else time.format_ms(Moment.from_ms(ms)) }
 
 // Enough ticks can take a time out of the years that can be written.
 fn beyond_calendar(ms: Int) -> Text? {
-  if ms < time.min_millis {
-    "before-0000"
-  } else if ms > time.max_millis {
-    "after-9999"
-  } else {
-    none
-  }
+  if ms < time.min_millis { too_early } else if ms > time.max_millis { too_late } else { none }
 }
 
 fn local_second(seconds: Int, local: Zone) -> Text {
@@ -29,9 +27,37 @@ fn local_second(seconds: Int, local: Zone) -> Text {
   beyond_calendar(ms + offset.seconds * 1000) else offset.format("%FT%T%:z", moment)
 }
 
-// Such as 0:04:05, to the nearest second.
-pub fn length(ms: Int) -> Text {
-  seconds = (ms + 500) / 1000
+// Such as 08:10, with the seconds dropped.
+pub fn local_minute(ms: Int, local: Zone) -> Text {
+  if beyond_calendar(ms) is some(text) { return text }
+
+  moment = Moment.from_ms(ms)
+  offset = local.offset_at(moment)
+  beyond_calendar(ms + offset.seconds * 1000) else offset.format("%H:%M", moment)
+}
+
+fn date(day: Day) -> Text {
+  if day == before_calendar { return too_early }
+  if day == after_calendar { return too_late }
+  "{time.Date.from_day_number(day)}"
+}
+
+pub fn dates(possible: Days) -> Text {
+  match (possible.first, possible.last) {
+    (some(first), some(last)) if first == last => date(first)
+    (some(first), some(last)) => "{date(first)} to {date(last)}"
+    (none, some(last)) => "{date(last)} or earlier"
+    (some(first), none) => "{date(first)} or later"
+    (none, none) => "unknown"
+  }
+}
+
+pub fn nearest_second(ms: Int) -> Int { (ms + 500) / 1000 }
+
+pub fn length(ms: Int) -> Text { duration(nearest_second(ms)) }
+
+// Such as 0:04:05.
+pub fn duration(seconds: Int) -> Text {
   "{seconds / 3600}:{(seconds / 60 % 60).zero_pad(2)}:{(seconds % 60).zero_pad(2)}"
 }
 

@@ -22,3 +22,16 @@ test "a range that's shown reads back as its own limits, in any zone" (
   expect time.parse(from)?.ms() == earliest.floor_div(1000) * 1000
   expect time.parse(to)?.ms() == latest.ceil_div(1000) * 1000
 }
+
+test "a time of day is local even if its zone's offset has seconds" {
+  monrovia = tzdata.load("Africa/Monrovia") else panic("there's such a zone")
+  expect [29_999, 30_000].map(ms => local_minute(ms, monrovia)) == ["23:15", "23:16"]
+}
+
+test "a day or a time of day can be beyond the calendar" {
+  expect dates(Days { first: before_calendar, last: after_calendar }) == "before-0000 to after-9999"
+  expect dates(Days { first: before_calendar + 1, last: after_calendar - 1 })
+    == "0000-01-01 to 9999-12-31"
+  hobart = tzdata.load("Australia/Hobart") else panic("there's such a zone")
+  expect local_minute(time.max_millis + each(0, 1, 1 << 61), hobart) == "after-9999"
+}
