@@ -73,6 +73,14 @@ fn set_tolerance(edit world: World, tolerance: Int) {
   world.tolerance = tolerance
 }
 
+fn put_right(edit world: World) {
+  for index in 0..world.told.size {
+    set_withdrawn(edit world, index + 1, not world.is_right(world.told[index].fix))
+  }
+
+  set_tolerance(edit world, world.worst_drift())
+}
+
 fn seal(edit world: World, download: Download) {
   result = run_command("log seal", input: world.csv(download))
   if world.seal(download) is some(added) {
@@ -155,7 +163,9 @@ fn expect_no_trace(world: World) {
   _ = ok("fresh seal", world.sealed().map(sample => "{reading_line(sample)}\n").join(""))
   kept = world.told.filter(told => not told.is_withdrawn)
   _ = ok("fresh add-fixes", kept.map(told => fix_line(told.fix)).join(""))
-  for query in ["readings", "dives", "clock"] { expect ok("log {query}") == ok("fresh {query}") }
+  for query in ["readings", "dives", "days", "clock"] {
+    expect ok("log {query}") == ok("fresh {query}")
+  }
 }
 
 // What a command prints about one stamp, in milliseconds.
@@ -287,13 +297,113 @@ fn expect_lengths(world: World, options: Str, dives: [List<Sample>], readings: [
     }
   })
 
-  shown_seconds = rows(ok("log dives {options}")).map(row => {
+  expect shown_seconds(options) == lengths.map(length => (length + 500) / 1000)
+}
+
+fn shown_seconds(options: Str) -> List<Int> {
+  rows(ok("log dives {options}")).map(row => {
     [hours, minutes, seconds] =
       row[1].split(':').filter_map(part => part.to_int()) else panic("that isn't a length")
     hours * 3600 + minutes * 60 + seconds
   })
+}
 
-  expect shown_seconds == lengths.map(length => (length + 500) / 1000)
+// A run of days, as text. "" comes before any date, and "~" after.
+type Span = (Text, Text)
+
+// What's asked of `days`.
+data Query { habit: Habit, zone_name: Text, asked: Span }
+
+fn Query.draw(edit rng: Rng) -> Query {
+  [from, to] =
+    List.filled_by(2, _ => "2027-01-0{5 + rng.below(5)}").sorted() else panic("it has two")
+  Query {
+    habit: Habit.draw(edit rng),
+    zone_name: pick<Text>(edit rng, ["UTC", "Australia/Hobart", "America/St_Johns"]),
+    asked: pick<Span>(edit rng, [("", "~"), (from, "~"), ("", to), (from, to), (from, from)]),
+  }
+}
+
+fn Query.run(self) -> Text {
+  var options = "{@habit.options()} --zone {@zone_name}"
+  if @asked.0 != "" { options.add(" --from {@asked.0}") }
+  if @asked.1 != "~" { options.add(" --to {@asked.1}") }
+  ok("log days {options}")
+}
+
+fn Query.format(self, pattern: Str, time_ms: Int?) -> Text? {
+  local = tzdata.load(@zone_name) else panic("there's such a zone")
+  local.format(pattern, Moment.from_ms(try time_ms))
+}
+
+// A dive that counts, with what `readings` and `dives` print about it.
+data Logged { samples: List<Sample>, start: Printed, end: Printed, seconds: Int, days: Span }
+
+// No clocks change in the made-up logger's life, so a range's days are those of its ends.
+fn logged_dives(world: World, query: Query) -> List<Logged> {
+  printed = Map.of(shown_readings(), shown => (shown.stamp, shown))
+  seconds = shown_seconds(query.habit.options())
+  var logged = List<Logged>()
+  for index, samples in world.counted_dives(query.habit) {
+    start = printed.get(samples[0].stamp) else panic("it's sealed")
+    end = printed.get(samples[samples.size - 1].stamp) else panic("it's sealed")
+    days: Span =
+      (query.format("%F", start.earliest) else "", query.format("%F", start.latest) else "~")
+    logged.push(Logged { samples, start, end, seconds: seconds[index], days })
+  }
+
+  logged
+}
+
+fn span_text(days: Span) -> Text {
+  match days {
+    ("", "~") => "unknown"
+    ("", last) => "{last} or earlier"
+    (first, "~") => "{first} or later"
+    (first, last) => if first == last { first } else { "{first} to {last}" }
+  }
+}
+
+fn time_under_water(dives: [Logged]) -> Text {
+  seconds = dives.sum(dive => dive.seconds)
+  "{seconds / 3600}:{(seconds % 3600 / 60).zero_pad(2)}:{(seconds % 60).zero_pad(2)}"
+}
+
+// Rule 9: each dive is in just the row of its possible days.
+fn expect_account(world: World, query: Query) {
+  (from, to) = query.asked
+  shown = logged_dives(world, query).filter(dive => dive.days.0 <= to and from <= dive.days.1)
+  var expected = Set.of(shown.map(dive => dive.days)).keys().sorted().map(days => {
+    dives = shown.filter(dive => dive.days == days)
+    [
+      span_text(days),
+      "{dives.size}",
+      time_under_water(dives),
+      greatest_depth(dives.flat_map(dive => dive.samples)),
+      query.format("%H:%M", dives[0].start.time) else "-",
+      query.format("%H:%M", dives[dives.size - 1].end.time) else "-",
+    ].join("|")
+  })
+
+  for (label, is_sure) in [("total", true), ("perhaps also", false)] {
+    dives = shown.filter(dive => (from <= dive.days.0 and dive.days.1 <= to) == is_sure)
+    if is_sure or not dives.is_empty() {
+      expected.push("{label}: {dives.size.with_noun("dive", "dives")}, {time_under_water(dives)}")
+    }
+  }
+
+  expect rows(query.run()).map(row => row.join("|")) == expected
+}
+
+// Rule 9, against the days on which the dives truly started.
+fn expect_true_count_in_range(world: World, query: Query) {
+  true_count = world.counted_dives(query.habit).count(dive => {
+    day = query.format("%F", world.true_time(dive[0].stamp) / ns_per_ms) else panic("it has a time")
+    query.asked.0 <= day <= query.asked.1
+  })
+
+  counts = query.run().lines().filter_map(line => line.cut_text(": ").1?.cut(' ').0.to_int())
+  expect counts[0] <= true_count <= counts.sum()
 }
 
 // Returns whether rule 5 applied.
@@ -355,11 +465,7 @@ test "any history of commands keeps the rules" (seed: u64) with scenarios {
     expect_no_trace(world)
 
     // Once the diver has put things right, rule 5 applies, with no tolerance to spare.
-    for index in 0..world.told.size {
-      set_withdrawn(edit world, index + 1, not world.is_right(world.told[index].fix))
-    }
-
-    set_tolerance(edit world, world.worst_drift())
+    put_right(edit world)
     expect expect_rules_kept(world, zone_name)
   })
 }
@@ -372,5 +478,20 @@ test "whatever the fixes, the options give the model's dives" (seed: u64) with s
     _ = ok("log init --ticks-per-second {world.ticks_per_second}")
     for _ in 0..rng.below(24) { run_any_command(edit world, edit rng) }
     expect_dives_counted(world, habit)
+  })
+}
+
+test "any account agrees with the model, and with the truth once the fixes are right" (seed: u64)
+    with scenarios {
+  set_time_limit(120s)
+  var rng = random.new(seed), world = World.draw(edit rng)
+  queries = List.filled_by(4, _ => Query.draw(edit rng))
+  scenarios.run(main.main, autostart: false, () => {
+    _ = ok("log init --ticks-per-second {world.ticks_per_second}")
+    for _ in 0..rng.below(24) { run_any_command(edit world, edit rng) }
+    for query in queries { expect_account(world, query) }
+
+    put_right(edit world)
+    for query in queries { expect_true_count_in_range(world, query) }
   })
 }
