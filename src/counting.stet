@@ -9,8 +9,17 @@ pub type JoinSeconds = Int where 0 <= it <= 86_400
 pub data Counting { min_depth: MinDepth, join: JoinSeconds }
 
 // Drops the shallow dives, and then joins the close ones. They have to be in the logger's order.
-pub fn Counting.apply(self, found: [Dive], ticks_per_second: TicksPerSecond) -> List<Dive> {
-  join_close(found.filter(dive => dive.max_depth >= @min_depth), @join * ticks_per_second)
+pub fn Counting.apply(
+  self,
+  take found: List<Dive>,
+  ticks_per_second: TicksPerSecond,
+) -> List<Dive> {
+  found.retain(dive => dive.max_depth >= @min_depth)
+
+  // No two dives share a tick, so there's no need to copy them.
+  if @join == 0 { return found }
+
+  join_close(found, @join * ticks_per_second)
 }
 
 fn join_close(parts: [Dive], max_gap: Int) -> List<Dive> {

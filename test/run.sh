@@ -31,6 +31,14 @@ expect_equal "$("$PROGRAM" log clock | grep -c bounded)" 499
 "$PROGRAM" log dives --on 2000-01-04 > found
 expect_equal "$(grep -c timed found) $(grep -c unplaced found)" "50 0"
 
+# Every dive is in the account. Power-on 3 was on the 4th, and power-on 4 on that day or the next.
+"$PROGRAM" log days --zone Australia/Hobart > account
+expect_equal "$(tail -n 1 account)" "total: 50,000 dives, 819:26:40"
+"$PROGRAM" log days --on 2000-01-04 --min-depth 12.375 --join 41 > account
+expect_equal "$(tail -n 2 account)" "total: 1 dive, 1:22:39
+perhaps also: 1 dive, 1:22:39"
+expect_equal "$("$PROGRAM" log readings --dive 3:100 --join 41 | tail -n +2 | grep -c '')" 4960
+
 # Several runs at once each get their turn.
 for number in 1 2 3 4 5 6 7 8; do "$PROGRAM" log withdraw $number > /dev/null & done
 wait
@@ -46,12 +54,12 @@ expect_equal "$("$PROGRAM" log verify)" "5,000,000 readings and 25,000 fixes are
 awk 'NR % 5000 < 70 || NR % 5000 > 2150' readings.csv | "$PROGRAM" holes seal > /dev/null
 expect_equal "$("$PROGRAM" holes seal readings.csv)" "sealed 2,081,000 readings, 2,919,000 already stored"
 cp log/fixes/* holes/fixes/
-for query in dives clock verify; do
+for query in dives days clock verify; do
   expect_equal "$("$PROGRAM" holes $query | cksum)" "$("$PROGRAM" log $query | cksum)"
 done
 
 # A full disk under the output is a file that can't be written, whichever command it is.
-for command in verify fixes dives clock readings "withdraw 1"; do
+for command in verify fixes dives days clock readings "withdraw 1"; do
   code=0
   "$PROGRAM" log $command > /dev/full 2> /dev/null || code=$?
   expect_equal "$command $code" "$command 3"
