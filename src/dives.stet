@@ -68,3 +68,10 @@ pub fn Dive.through(self, later: Dive) -> Dive {
 pub fn Dive.has(self, stamp: Stamp) -> Bool {
   not stamp.is_before(@first) and not @last.is_before(stamp)
 }
+
+// Each dive ends before the next one starts, so none comes twice.
+pub spec fn are_in_order(dives: [Dive]) -> Bool {
+  every j in 0..dives.size {
+    every i in 0..j { dives[i].last.is_before(dives[j].first) }
+  }
+}

@@ -1,7 +1,7 @@
 // Finds the dives that may have happened in a period.
 import time
 import zone { LocalTime, Zone }
-import ./dives { Dive }
+import ./dives { Dive, are_in_order }
 import ./placement { Placement }
 import ./rates { Rate }
 import ./timeline { Timeline }
@@ -88,13 +88,6 @@ pub fn dives_in(period: Period, dives: [Dive], timeline: Timeline) -> List<Place
   dives
     .map(dive => PlacedDive.of(dive, timeline))
     .filter(placed => period.may_overlap(placed.start, placed.end))
-}
-
-// Each dive ends before the next one starts, so none comes twice.
-spec fn are_in_order(dives: [Dive]) -> Bool {
-  every j in 0..dives.size {
-    every i in 0..j { dives[i].last.is_before(dives[j].first) }
-  }
 }
 
 test "a period includes its first instant and not its last" {
