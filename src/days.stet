@@ -26,13 +26,42 @@ pub fn Days.of_dates(first: time.Date?, last: time.Date?) -> Days {
 // Having no first day comes before any day, and having no last day after.
 pub fn Days.bounds(self) -> (Int, Int) { (@first else Int.min_value(), @last else Int.max_value()) }
 
+pub spec fn Days.has(self, day: Day) -> Bool {
+  (if @first is some(first) { first <= day }) and (if @last is some(last) { day <= last })
+}
+
+pub spec fn Days.is_empty(self) -> Bool { not @has(@first else @last else 0) }
+
 pub fn Days.overlaps(self, other: Days) -> Bool {
+  claim every day: Day {
+    if @has(day) and other.has(day) { result }
+  }
+
+  claim if result and not @is_empty() and not other.is_empty() {
+    any day: Day { @has(day) and other.has(day) }
+  }
+
   ((first, last), (other_first, other_last)) = (@bounds(), other.bounds())
   first <= other_last and other_first <= last
 }
 
 pub fn Days.covers(self, other: Days) -> Bool {
+  claim if not result
+      and not other.is_empty()
+      and @first != before_calendar
+      and @last != after_calendar {
+    any day: Day { other.has(day) and not @has(day) }
+  }
+
+  claim every day: Day {
+    if result and other.has(day) { @has(day) }
+  }
+
   ((first, last), (other_first, other_last)) = (@bounds(), other.bounds())
+
+  // If any of the other's days is left out, one of its ends is.
+  prove other.is_empty()
+    or (other.has(other.first else before_calendar) and other.has(other.last else after_calendar))
   first <= other_first and other_last <= last
 }
 
