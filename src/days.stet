@@ -5,8 +5,8 @@ import ./placement { Placement }
 
 const ms_per_day = 24 * 60 * 60 * 1000
 
-// No zone is a day away from UTC, so the date is never earlier than it was this long before.
-const max_setback = 2 * ms_per_day
+// A zone's offset is under 8 days, so the date is never earlier than it was this long before.
+const max_setback = 16 * ms_per_day
 
 // Enough ticks can take a time out of the years 0 to 9999. Each of these stands for all the days on
 // its side of them.
@@ -68,6 +68,21 @@ pub fn Days.covers(self, other: Days) -> Bool {
 // From the earliest local date in a range to the latest. If the clocks go back across midnight,
 // those may be on either side of that change, and not at the range's ends.
 pub fn Days.possible(placed: Placement, local: Zone) -> Days {
+  claim every ms: Int {
+    if placed.allows(ms) { result.has(day_of(ms, local)) }
+  }
+
+  claim if any ms: Int { placed.allows(ms) } {
+    every day: Day {
+      if result.first == day or result.last == day {
+        any ms: Int { placed.allows(ms) and day_of(ms, local) == day }
+      }
+    }
+  }
+
+  claim (result.first is none) == (placed.earliest() is none)
+    and (result.last is none) == (placed.latest() is none)
+
   Days {
     first: placed.earliest().map(from => first_day(from, placed.latest(), local)),
     last: placed.latest().map(to => last_day(placed.earliest(), to, local)),
@@ -75,39 +90,85 @@ pub fn Days.possible(placed: Placement, local: Zone) -> Days {
 }
 
 fn first_day(from: Int, to: Int?, local: Zone) -> Day {
+  claim every ms: Int {
+    if from <= ms <= (to else ms) { result <= day_of(ms, local) }
+  }
+
+  claim if from <= (to else from) {
+    any ms: Int { from <= ms <= (to else ms) and result == day_of(ms, local) }
+  }
+
   reach = from + max_setback
-  var day = day_of(from, local)
-  for change in clock_changes(from, min(to else reach, reach), local) {
+  var day = day_of(from, local), at = from
+  while next_change(at, local) is some(change) and change <= min(to else reach, reach) {
+    invariant if from <= (to else from) {
+      any ms: Int { from <= ms <= (to else ms) and day == day_of(ms, local) }
+    }
+
+    invariant from <= at and day <= day_of(from, local) and day <= day_of(at, local)
+    invariant every ms: Int {
+      if from <= ms <= at { day <= day_of(ms, local) }
+    }
+
     day = min(day, day_of(change, local))
+    at = change
   }
 
   day
 }
 
 fn last_day(from: Int?, to: Int, local: Zone) -> Day {
+  claim every ms: Int {
+    if (from else ms) <= ms <= to { day_of(ms, local) <= result }
+  }
+
+  claim if (from else to) <= to {
+    any ms: Int { (from else ms) <= ms <= to and result == day_of(ms, local) }
+  }
+
   reach = to - max_setback
-  var day = day_of(to, local)
-  for change in clock_changes(max(from else reach, reach), to, local) {
+  start = max(from else reach, reach)
+  var day = day_of(to, local), at = start
+  while next_change(at, local) is some(change) and change <= to {
+    invariant if (from else to) <= to {
+      any ms: Int { (from else ms) <= ms <= to and day == day_of(ms, local) }
+    }
+
+    invariant start <= at and day_of(to, local) <= day
+    invariant every ms: Int {
+      if start <= ms < at { day_of(ms, local) <= day }
+    }
+
     day = max(day, day_of(change - 1, local))
+    at = change
   }
 
   day
 }
 
-// The times after `from`, up to and including `to`, at which a zone's clocks change.
-fn clock_changes(from: Int, to: Int, local: Zone) -> List<Int> {
-  var changes = List<Int>(), after = Moment.checked_from_ms(from) else return []
-  while local.next_change(after) is some(change) and change.ms() <= to {
-    changes.push(change.ms())
-    after = change
+// The next time that a zone's clocks change. Until then, the date only goes forward.
+fn next_change(after: Int, local: Zone) -> Int? {
+  claim if result is some(change) { after < change }
+  claim every a: Int, b: Int {
+    if after <= a <= b and (if result is some(change) { b < change }) {
+      day_of(a, local) <= day_of(b, local)
+    }
   }
 
-  changes
+  local.next_change(nearest_moment(after)).map(change => change.micros().ceil_div(1000))
 }
 
 fn day_of(ms: Int, local: Zone) -> Day {
-  moment = Moment.checked_from_ms(ms)
-    else return if ms < 0 { before_calendar } else { after_calendar }
-  (ms + local.offset_at(moment).seconds * 1000).floor_div(ms_per_day)
+  claim if time.min_millis <= ms <= time.max_millis and before_calendar < result < after_calendar {
+    result == local.to_local(Moment.from_ms(ms)).date.day_number()
+  }
+
+  moment = nearest_moment(ms)
+  (moment.ms() + local.offset_at(moment).seconds * 1000).floor_div(ms_per_day)
     .clamp(before_calendar, after_calendar)
+}
+
+// A time that's this far outside the calendar has the same Day as any that's farther.
+fn nearest_moment(ms: Int) -> Moment {
+  Moment.from_ms(ms.clamp(time.min_millis - max_setback, time.max_millis + max_setback))
 }
