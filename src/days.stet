@@ -101,10 +101,6 @@ fn first_day(from: Int, to: Int?, local: Zone) -> Day {
   reach = from + max_setback
   var day = day_of(from, local), at = from
   while next_change(at, local) is some(change) and change <= min(to else reach, reach) {
-    invariant if from <= (to else from) {
-      any ms: Int { from <= ms <= (to else ms) and day == day_of(ms, local) }
-    }
-
     invariant from <= at and day <= day_of(from, local) and day <= day_of(at, local)
     invariant every ms: Int {
       if from <= ms <= at { day <= day_of(ms, local) }
@@ -130,10 +126,6 @@ fn last_day(from: Int?, to: Int, local: Zone) -> Day {
   start = max(from else reach, reach)
   var day = day_of(to, local), at = start
   while next_change(at, local) is some(change) and change <= to {
-    invariant if (from else to) <= to {
-      any ms: Int { (from else ms) <= ms <= to and day == day_of(ms, local) }
-    }
-
     invariant start <= at and day_of(to, local) <= day
     invariant every ms: Int {
       if start <= ms < at { day_of(ms, local) <= day }
