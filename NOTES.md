@@ -27,8 +27,8 @@ None.
 ## Other rules
 - A dive is a run of readings at 0.5 m or deeper. A shallower reading ends it, and so does a power
   loss or a silence of more than five minutes.
-- `--min-depth` then drops each dive whose greatest depth is less, and `--join` then joins neighbors
-  in one power-on that are at most that far apart, by ticks at the store's rate. Dates apply last.
+- `--min-depth` and `--join` apply to those dives, before any dates do. A gap runs from one dive's last
+  reading to the next one's first, by ticks at the store's rate, and never across a power loss.
 - A joined dive has its first part's stamp and its parts' greatest depth. Its length and its readings
   include all that lies between them, even a dive that was dropped.
 - `readings` exits with 2 if it has either option without `--dive`, even if the value is 0.

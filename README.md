@@ -34,6 +34,31 @@ DIVE    LENGTH  DEPTH  STATUS    START
 
 A search lists each dive that its dates can't rule out, so a dive can turn up on several days.
 
+## A month's account
+`days` counts each dive once, on the day that it started, even if it ran past midnight.
+```console
+$ divelog log days --from 2027-01-01 --to 2027-01-31 --zone Australia/Hobart --min-depth 1.5 --join 300
+DAY                       DIVES     TIME  DEPTH  IN     OUT
+2027-01-04                    1  0:04:01  6.5 m  08:10  08:14
+2027-01-04 to 2027-01-05      1  0:02:00    8 m  -      -
+2027-01-05                    1  0:01:30  5.2 m  08:54  08:55
+2027-01-05 or later           1  0:01:00  2.5 m  -      -
+total: 3 dives, 0:07:31
+perhaps also: 1 dive, 0:01:00
+```
+Dives with the same possible days share a row, which has their count, their time and their greatest
+depth. IN is when its first dive started and OUT when its last ended, or `-` if that one isn't timed.
+
+A row is shown if any of its days was asked for. The total adds up those whose days all were, and
+"perhaps also" the others. So if the fixes are right and the clock kept within its tolerance, January
+had three dives or four.
+
+Two options say what counts as a dive, for `dives`, `days` and `readings --dive`. Both are 0 by default.
+- `--min-depth METERS` drops shallower dives, such as those that swell makes. It's from 0 to 11000,
+  with at most three decimals.
+- `--join SECONDS` then joins those that are at most that far apart, such as the parts of a dive that
+  a trip up with a bag has split. It's a whole number from 0 to 86400.
+
 ## Commands
 Each is written `divelog STORE COMMAND`, where STORE is a folder. Without a FILE, it reads standard input.
 
@@ -46,9 +71,10 @@ Each is written `divelog STORE COMMAND`, where STORE is a folder. Without a FILE
 | `withdraw NUMBER`, `restore NUMBER` | Stops using a fix, or undoes that |
 | `tolerance PPM` | Changes how far the clock may drift. A lower one gives narrower ranges |
 | `fixes` | Lists the fixes, and why any is set aside |
-| `dives [--on DATE] [--from DATE] [--to DATE] [--zone NAME]` | Lists dives. Days and times are in UTC unless you name a zone |
+| `dives [--on DATE] [--from DATE] [--to DATE] [--zone NAME] [--min-depth METERS] [--join SECONDS]` | Lists dives. Days and times are in UTC unless you name a zone |
+| `days`, with the same options | Adds up the dives by the day that they started |
 | `clock [--zone NAME]` | Shows each power-on's start and drift |
-| `readings [--dive STAMP]` | Prints readings and their times as CSV |
+| `readings [--dive STAMP [--min-depth METERS] [--join SECONDS]]` | Prints readings and their times as CSV |
 | `verify` | Checks every checksum |
 
 It exits with 1 if it refuses the input, 2 for a wrong command line, and 3 if a file can't be read
@@ -62,7 +88,7 @@ tick that was garbled as the battery died, so cut out the line that it names and
 ## The files
 Each change adds one numbered file with checksums, to `segments/` for readings or to `fixes/` for
 the rest (src/sealed.stet has the layout). It then adds a receipt to `receipts/`, which counts those
-files. A search reads only the segments' index. Five million readings take 16 MB, and about half a
+files. A search or an account reads only the segments' index. Five million readings take 16 MB, and about half a
 second to seal and a tenth to search.
 
 A reading that fills a hole is sealed with a copy of the segment around it, of up to 16,384 readings
@@ -118,18 +144,35 @@ exception: it changes no answer, so it isn't reported.
 - A search lists each dive whose ranges reach into the period, and no other. It lists them once
   each, in the order that it's given them, and each with its own times.
 
+**What counts as a dive**
+- Given dives in the logger's order, `--min-depth` drops just those that are shallower, and `--join`
+  joins two neighbors among the rest just when they're in one power-on and close enough by their ticks.
+- Each dive that's kept ends up in exactly one dive, and those stay in order. A joined dive runs from
+  its first part's start to its last part's end, and has their greatest depth.
+
+**Accounts**
+- A dive's possible days hold the local date of every time in its first reading's range, in any zone.
+  The first and the last are each the date of such a time.
+- A dive is counted in exactly one row if any of its possible days is asked for, and otherwise in none.
+  The dates don't alter a row's count. Rows are in order of their days, and none is empty.
+- The total counts just the dives whose possible days were all asked for, which with no dates is every
+  dive. The "perhaps" counts the others that are shown. So if each dive truly started inside its range,
+  the true count is at least the total, and at most the two together.
+- The other figures, which are TIME, DEPTH, IN, OUT and the totals' times, are only tested.
+
 These are about the times as they're worked out, before they're printed. They take as given the
 journal's entries and the last stamp of each segment as they're read from the files, the list of dives,
-and the start and end of each day.
+the dates that are asked for, and for a search, the start and end of each day.
 
 ## What's only tested
 - The whole program, on drawn histories of downloads, fixes, withdrawals, restores and tolerances
   from a made-up logger whose true times are known (src/history.tests). What it prints has to keep
-  rules 1 to 5 of NOTES.md, and to agree with a plain model (src/world.tests).
+  rules 1 to 5, 9 and 10 of NOTES.md, and to agree with a plain model (src/world.tests).
 - That readings come back as they went in, and in order, and which downloads are refused, including
   for a wild tick.
 - That the same readings give the same answers, however they're split into downloads and ordered.
 - Finding dives, their order and their lengths, and that a fix that's twice in one download is added once.
+- That no fix adds, drops, splits or joins a dive, and which readings a joined dive has.
 - Where days start and end, around each change of the clocks in every zone from 1800 to 2039.
 - Parsing and printing, and that a download that's cut short never gives a wrong reading or fix.
 - That a kill, a power cut or a failing disk leaves all of a change or none, and that two commands
