@@ -1,7 +1,10 @@
 # Notes
 
 ## Open questions
-None.
+- What should SURFACE show if the logger lost power between two dives, and either isn't timed? The
+  ticks don't say how long it lay dead, so a figure would be invented, against rule 4. It shows
+  `unknown`, since `-` means that there was no dive before. Would a lower limit, such as "at least
+  0:12:00", be wanted? It could mislead, as the logger may have died under water.
 
 ## Rules that must always hold
 1. A reading that I've stored is never changed or lost, whatever I do with fixes.
@@ -23,6 +26,7 @@ None.
    its tolerance, it truly started on one of that row's days. So my true count for any dates is at
    least the total, and at most the total plus the "perhaps".
 10. Whatever the options, no fix adds, drops, splits or joins a dive.
+11. Dates only choose the dives, and never alter a surface interval.
 
 ## Other rules
 - A dive is a run of readings at 0.5 m or deeper. A shallower reading ends it, and so does a power
@@ -78,6 +82,9 @@ None.
 - Between two fixes of one power-on, time runs evenly. Beyond them, it runs at the drift from the
   first to the last, unless they're within two seconds of showing none.
 - A dive's length runs from its first reading under water to its last.
+- A surface interval is worked out from the times before they're rounded, so it can be a second off
+  what START and LENGTH add up to. It spans a power loss only if both dives are timed, and then counts
+  all the time that the logger lay dead. The power-ons between them need no fix.
 - A time or a day outside the years 0 to 9999 is printed as `before-0000` or `after-9999`.
 - If a zone's clocks go back across midnight, a search for either day covers the time that they share.
 - A time is printed in UTC if its zone's offset then wasn't a whole number of minutes. `days`
