@@ -19,6 +19,7 @@ import ./sealed
 import ./search { Period }
 import ./stamps { Stamp }
 import ./store { Store }
+import ./surface
 
 // No file is ever changed, renamed or removed. The only write is a save under a name that's free.
 claim never uses files except [
@@ -47,7 +48,7 @@ type Command =
   | restore(number: Int)                // undo a fix's withdrawal
   | tolerance(ppm: Tolerance)           // change how far the clock may drift
   | fixes                               // list the fixes, and why any is set aside
-  | dives(Search)                       // list the dives that may have happened on some dates
+  | dives(Search, Columns)              // list the dives that may have happened on some dates
   | days(Search)                        // add up the dives by the day that they started
   | clock(Display)                      // show how each power-on maps to real time
   | readings(Export)                    // print the readings and their times as CSV
@@ -72,6 +73,10 @@ data Search {
   where on is none or (from is none and to is none), "--on can't be used with --from or --to",
     not (from is some(first) and to is some(last) and last < first), "--from is after --to"
 
+data Columns {
+  surface: Bool,  // show the time at the surface before each dive
+}
+
 data Display {
   zone: ZoneName = "UTC",  // the time zone of the times
 }
@@ -95,6 +100,7 @@ type ZoneName = Text where tzdata.load(it) is not none, "must be a name such as 
 Options is cli.Cli { store as "STORE", command as "COMMAND" }
 Init is cli.Cli { tolerance as "--tolerance PPM" }
 
+Columns is cli.Cli
 Display is cli.Cli { zone as "--zone NAME" }
 
 Export is cli.Cli {
@@ -125,7 +131,7 @@ fn run(dir: Path, command: Command) {
     :restore(number) => record(dir, :restore(number), :fix(number))
     :tolerance(ppm) => record(dir, :set_tolerance(ppm), :tolerance)
     :fixes => print_fixes(dir)
-    :dives(wanted) => print_dives(dir, wanted)
+    :dives(wanted, columns) => print_dives(dir, wanted, columns)
     :days(wanted) => print_days(dir, wanted)
     :clock(display) => print_clock(dir, load_zone(display.zone))
     :readings(export) => print_readings(dir, export.dive, export.counting())
@@ -186,12 +192,19 @@ fn print_fixes(dir: Path) {
 
 fn load_zone(name: ZoneName) -> Zone { tzdata.load(name) else panic("its type says that it loads") }
 
-fn print_dives(dir: Path, wanted: Search) {
+fn print_dives(dir: Path, wanted: Search, columns: Columns) {
   local = load_zone(wanted.zone)
   period = Period.of_days(wanted.on else wanted.from, wanted.on else wanted.to, local)
   log = Store.open(dir)
-  found = search.dives_in(period, log.dives(wanted.counting()), log.review().timeline)
-  io.with_stdout(print => print(report.dives_table(found, log.journal.rate, local)))
+  (dives, timeline) = (log.dives(wanted.counting()), log.review().timeline)
+  found = search.dives_in(period, dives, timeline)
+  intervals = if columns.surface {
+    some(found.map(placed => surface.interval_before(placed, dives, timeline)))
+  } else {
+    none
+  }
+
+  io.with_stdout(print => print(report.dives_table(found, intervals, log.journal.rate, local)))
 }
 
 fn print_days(dir: Path, wanted: Search) {

@@ -634,6 +634,7 @@ test "the largest ticks and tolerance give times beyond the calendar, and no cra
       "fix {each("1:0", "1:1000000000000000", "4294967295:1000000000000000")} 2027-01-01T00:00:00Z"
     )
     expect dives_found("--zone Pacific/Kiritimati") == "1:0 1:1000000000000000 4294967295:0"
+    expect surface_column() == "- 277777777777:46:40 unknown"
     expect ok("clock").lines().size == 4
     expect ok("days --zone Pacific/Kiritimati").ends_with("\ntotal: 3 dives, 0:00:00\n")
     readings = ok("readings")
@@ -802,5 +803,107 @@ test "an account can be given of a store that the first version wrote" with scen
       total: 2 dives, 0:00:50
 
       """
+  })
+}
+
+// Two days of diving in one power-on, with swell, and no fixes.
+fn with_two_days(scene: fn()) {
+  with_tool(() => {
+    _ = ok("init")
+    lines = """
+      1,0,0 1,600,5 1,900,6.5 1,930,0.2 1,960,0.7 1,990,0.1 1,1200,9 1,1400,8 1,1450,0
+      1,5000,4 1,5240,4.25 1,5300,0 1,5500,4 1,5600,3 1,5650,0 1,9000,0.8 1,9010,0
+      1,95000,7 1,95120,7 1,95200,0
+      """
+    expect ok("seal", lines.words().map(line => "{line}\n").join(""))
+      == "sealed 20 readings, 0 already stored\n"
+    scene()
+  })
+}
+
+test "with no fixes, a surface interval goes by the ticks" with scenarios {
+  with_two_days(() => {
+    expect ok("dives --surface") == """
+      DIVE      LENGTH   DEPTH   SURFACE  STATUS    START
+      1:600    0:05:00   6.5 m         -  unplaced  unknown
+      1:960    0:00:00   0.7 m   0:01:00  unplaced  unknown
+      1:1200   0:03:20     9 m   0:04:00  unplaced  unknown
+      1:5000   0:04:00  4.25 m   1:00:00  unplaced  unknown
+      1:5500   0:01:40     4 m   0:04:20  unplaced  unknown
+      1:9000   0:00:00   0.8 m   0:56:40  unplaced  unknown
+      1:95000  0:02:00     7 m  23:53:20  unplaced  unknown
+
+      """
+  })
+}
+
+test "a timed surface interval is corrected for drift, and follows the dives that count"
+    with scenarios {
+  with_two_days(() => {
+    expect ok("seal", "2,0,0\n2,300,11\n2,540,12\n2,600,0\n")
+      == "sealed 4 readings, 0 already stored\n"
+    fixes = """
+      1,0,2027-01-04T08:00:00+11:00
+      1,100000,2027-01-05T11:48:20+11:00
+      2,0,2027-01-05T13:00:00+11:00
+      """
+    expect ok("add-fixes", fixes) == "added 3 fixes, 0 already stored\n"
+    expect ok("dives --surface --zone Australia/Hobart") == """
+      DIVE      LENGTH   DEPTH   SURFACE  STATUS  START
+      1:600    0:05:00   6.5 m         -  timed   2027-01-04T08:10:01+11:00 ±9s
+      1:960    0:00:00   0.7 m   0:01:00  timed   2027-01-04T08:16:01+11:00 ±13s
+      1:1200   0:03:20     9 m   0:04:00  timed   2027-01-04T08:20:01+11:00 ±15s
+      1:5000   0:04:00  4.25 m   1:00:04  timed   2027-01-04T09:23:25+11:00 ±57s
+      1:5500   0:01:40     4 m   0:04:20  timed   2027-01-04T09:31:46+11:00 ±63s
+      1:9000   0:00:00   0.8 m   0:56:43  timed   2027-01-04T10:30:09+11:00 ±101s
+      1:95000  0:02:00     7 m  23:54:46  timed   2027-01-05T10:24:55+11:00 ±57s
+      2:300    0:04:00    12 m   2:38:05  timed   2027-01-05T13:05:00+11:00 ±5s
+
+      """
+    options = "--on 2027-01-05 --zone Australia/Hobart --min-depth 1.5 --join 300"
+    expect ok("dives --surface {options}") == """
+      DIVE      LENGTH  DEPTH   SURFACE  STATUS  START
+      1:95000  0:02:00    7 m  24:51:29  timed   2027-01-05T10:24:55+11:00 ±57s
+      2:300    0:04:00   12 m   2:38:05  timed   2027-01-05T13:05:00+11:00 ±5s
+
+      """
+    expect ok("dives --surface --on 2027-01-06") == "DIVE  LENGTH  DEPTH  SURFACE  STATUS  START\n"
+  })
+}
+
+// The SURFACE of each dive, with spaces between them.
+fn surface_column(options: Str = "") -> Text {
+  ok("dives --surface {options}").lines()[1..].map(line => line.words().list()[4]).join(" ")
+}
+
+test "a surface interval only spans a power loss if both dives are timed" with scenarios {
+  with_season(() => {
+    expect surface_column() == "- unknown unknown unknown"
+    expect surface_column("--on 2027-01-05") == "unknown unknown"
+    _ = ok("fix 4:0 2027-01-05T01:00:00Z")
+    expect surface_column() == "- unknown unknown 1:13:20"
+    for number in 1..=4 { _ = ok("withdraw {number}") }
+    expect surface_column() == "- unknown unknown unknown"
+  })
+}
+
+test "a power-on whose dives are dropped needs no fix for an interval to span it" with scenarios {
+  with_tool(() => {
+    _ = ok("init")
+    _ = ok("seal", "1,0,0.6\n1,50,0\n1,100,5\n2,100,0.6\n3,100,5\n")
+    _ = ok("add-fixes", "1,0,2027-01-01T00:00:00Z\n3,0,2027-01-06T00:00:00.500Z\n")
+    expect surface_column() == "- 0:01:40 unknown unknown"
+    expect surface_column("--min-depth 1") == "- 120:00:01"
+  })
+}
+
+test "only dives takes --surface, and it has no value" with scenarios {
+  with_two_days(() => {
+    for command in ["days", "readings", "clock", "fixes", "verify", "init", "seal"] {
+      expect run_command("log {command} --surface")
+        == failed(2, "unknown option --surface (see --help)")
+    }
+
+    expect run_command("log dives --surface=1").exit_code == 2
   })
 }

@@ -9,6 +9,7 @@ import ./rates { Drift, Rate }
 import ./readings { Depth, Reading }
 import ./search { PlacedDive }
 import ./stamps { Stamp }
+import ./surface { Interval }
 import ./time_text
 import ./timeline { Timeline }
 
@@ -79,7 +80,8 @@ fn describe_conflict(conflict: Conflict, other: Str) -> Text {
   }
 }
 
-pub fn dives_table(dives: [PlacedDive], rate: Rate, local: Zone) -> Text {
+// If there are `intervals`, there's one for each dive, and they get a column.
+pub fn dives_table(dives: [PlacedDive], intervals: [Interval]?, rate: Rate, local: Zone) -> Text {
   var rows: List<List<Text>> = [["DIVE", "LENGTH", "DEPTH", "STATUS", "START"]]
   for placed in dives {
     rows.push([
@@ -91,7 +93,18 @@ pub fn dives_table(dives: [PlacedDive], rate: Rate, local: Zone) -> Text {
     ])
   }
 
-  unicode.format_table(rows, [:left, :right, :right])
+  surface = intervals else return unicode.format_table(rows, [:left, :right, :right])
+  rows[0].insert(3, "SURFACE")
+  for index, interval in surface { rows[index + 1].insert(3, interval_cell(interval)) }
+  unicode.format_table(rows, [:left, :right, :right, :right])
+}
+
+fn interval_cell(interval: Interval) -> Text {
+  match interval {
+    :first_dive => "-"
+    :lasted(ms) => time_text.length(ms)
+    :unknown => "unknown"
+  }
 }
 
 fn depth_text(depth: Depth) -> Text { "{depth.text().without_trailing_zeros()} m" }
