@@ -311,7 +311,7 @@ fn shown_seconds(options: Str) -> List<Int> {
 // A run of days, as text. "" comes before any date, and "~" after.
 type Span = (Text, Text)
 
-// What's asked of `days`.
+// What's asked of `days` or `dives`.
 data Query { habit: Habit, zone_name: Text, asked: Span }
 
 fn Query.draw(edit rng: Rng) -> Query {
@@ -324,11 +324,11 @@ fn Query.draw(edit rng: Rng) -> Query {
   }
 }
 
-fn Query.run(self) -> Text {
+fn Query.run(self, command: Str) -> Text {
   var options = "{@habit.options()} --zone {@zone_name}"
   if @asked.0 != "" { options.add(" --from {@asked.0}") }
   if @asked.1 != "~" { options.add(" --to {@asked.1}") }
-  ok("log days {options}")
+  ok("log {command} {options}")
 }
 
 fn Query.format(self, pattern: Str, time_ms: Int?) -> Text? {
@@ -364,8 +364,9 @@ fn span_text(days: Span) -> Text {
   }
 }
 
-fn time_under_water(dives: [Logged]) -> Text {
-  seconds = dives.sum(dive => dive.seconds)
+fn time_under_water(dives: [Logged]) -> Text { duration_text(dives.sum(dive => dive.seconds)) }
+
+fn duration_text(seconds: Int) -> Text {
   "{seconds / 3600}:{(seconds % 3600 / 60).zero_pad(2)}:{(seconds % 60).zero_pad(2)}"
 }
 
@@ -392,7 +393,7 @@ fn expect_account(world: World, query: Query) {
     }
   }
 
-  expect rows(query.run()).map(row => row.join("|")) == expected
+  expect rows(query.run("days")).map(row => row.join("|")) == expected
 }
 
 // Rule 9, against the days on which the dives truly started.
@@ -402,8 +403,34 @@ fn expect_true_count_in_range(world: World, query: Query) {
     query.asked.0 <= day <= query.asked.1
   })
 
-  counts = query.run().lines().filter_map(line => line.cut_text(": ").1?.cut(' ').0.to_int())
+  counts = query.run("days").lines().filter_map(line => line.cut_text(": ").1?.cut(' ').0.to_int())
   expect counts[0] <= true_count <= counts.sum()
+}
+
+// The time from one reading to a later one. Rule 4 leaves it unknown across a power loss, unless
+// both have times.
+fn surface_text(world: World, from: Printed, to: Printed) -> Text {
+  interval = match (from.time, to.time) {
+    (some(end), some(start)) => start - end
+    _ if from.stamp.power_on == to.stamp.power_on =>
+      (to.stamp.tick - from.stamp.tick) * 1000 / world.ticks_per_second
+    else => return "unknown"
+  }
+
+  duration_text((interval + 500) / 1000)
+}
+
+// Rule 11: the model's intervals take no notice of dates. The rest of the table stays as it was.
+fn expect_surface_intervals(world: World, query: Query) {
+  dives = logged_dives(world, query)
+  var expected = rows(query.run("dives"))
+  for edit row in expected {
+    index = dives.find_where(dive => dive.start.stamp == at(row[0])) else panic("it counts")
+    previous = dives.get(index - 1)
+    row.insert(3, previous.map(dive => surface_text(world, dive.end, dives[index].start)) else "-")
+  }
+
+  expect rows(query.run("dives --surface")) == expected
 }
 
 // Returns whether rule 5 applied.
@@ -493,5 +520,16 @@ test "any account agrees with the model, and with the truth once the fixes are r
 
     put_right(edit world)
     for query in queries { expect_true_count_in_range(world, query) }
+  })
+}
+
+test "any search's surface intervals agree with the model" (seed: u64) with scenarios {
+  set_time_limit(120s)
+  var rng = random.new(seed), world = World.draw(edit rng)
+  queries = List.filled_by(4, _ => Query.draw(edit rng))
+  scenarios.run(main.main, autostart: false, () => {
+    _ = ok("log init --ticks-per-second {world.ticks_per_second}")
+    for _ in 0..rng.below(24) { run_any_command(edit world, edit rng) }
+    for query in queries { expect_surface_intervals(world, query) }
   })
 }

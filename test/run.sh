@@ -31,6 +31,10 @@ expect_equal "$("$PROGRAM" log clock | grep -c bounded)" 499
 "$PROGRAM" log dives --on 2000-01-04 > found
 expect_equal "$(grep -c timed found) $(grep -c unplaced found)" "50 0"
 
+# Each power-on's first dive follows a power loss with no fix on one side. The rest are 41 s apart.
+"$PROGRAM" log dives --surface > intervals
+expect_equal "$(grep -c ' 0:00:41 ' intervals) $(grep -c ' m  unknown ' intervals)" "49000 999"
+
 # Every dive is in the account. Power-on 3 was on the 4th, and power-on 4 on that day or the next.
 "$PROGRAM" log days --zone Australia/Hobart > account
 expect_equal "$(tail -n 1 account)" "total: 50,000 dives, 819:26:40"
