@@ -83,20 +83,25 @@ fn describe_conflict(conflict: Conflict, other: Str) -> Text {
 // If there are `intervals`, there's one for each dive, and they get a column.
 pub fn dives_table(dives: [PlacedDive], intervals: [Interval]?, rate: Rate, local: Zone) -> Text {
   var rows: List<List<Text>> = [["DIVE", "LENGTH", "DEPTH", "STATUS", "START"]]
-  for placed in dives {
-    rows.push([
-      "{placed.dive.first}",
-      time_text.length(placed.length(rate)),
-      depth_text(placed.dive.max_depth),
-      placed.start.status(),
-      time_text.placement(placed.start, local),
-    ])
+  var alignments: List<unicode.Align> = [:left, :right, :right]
+  if intervals is not none {
+    rows[0].insert(3, "SURFACE")
+    alignments.push(:right)
   }
 
-  surface = intervals else return unicode.format_table(rows, [:left, :right, :right])
-  rows[0].insert(3, "SURFACE")
-  for index, interval in surface { rows[index + 1].insert(3, interval_cell(interval)) }
-  unicode.format_table(rows, [:left, :right, :right, :right])
+  for index, placed in dives {
+    var row = List<Text>()
+    row.reserve(rows[0].size)  // There can be millions of rows, so none has room to spare.
+    row.push("{placed.dive.first}")
+    row.push(time_text.length(placed.length(rate)))
+    row.push(depth_text(placed.dive.max_depth))
+    if intervals is some(column) { row.push(interval_cell(column[index])) }
+    row.push(placed.start.status())
+    row.push(time_text.placement(placed.start, local))
+    rows.push(row)
+  }
+
+  unicode.format_table(rows, alignments)
 }
 
 fn interval_cell(interval: Interval) -> Text {

@@ -1,5 +1,6 @@
 // How long the diver was at the surface before a dive.
 import ./dives { Dive }
+import ./rates { Rate }
 import ./search { PlacedDive }
 import ./timeline { Timeline }
 
@@ -8,16 +9,33 @@ pub type Interval =
   | lasted(ms: Int)  // It's measured as a dive's length is.
   | unknown          // The logger lost power in it, and a dive at one end isn't timed.
 
-// `dives` are all those that count, in the logger's order, and not just those that a search found.
-pub fn interval_before(placed: PlacedDive, dives: [Dive], timeline: Timeline) -> Interval {
-  start = placed.dive.first
-  earlier = dives.partition_point(dive => dive.first.is_before(start))
-  end = dives.get(earlier - 1)?.last else return :first_dive
-  if (timeline.place(end).time(), placed.start.time()) is (some(from), some(to)) {
-    return :lasted(to - from)
+// The interval before each dive that a search found. `dives` are all those that count, in the
+// logger's order, whatever their dates.
+pub fn intervals(found: [PlacedDive], dives: [Dive], timeline: Timeline) -> List<Interval> {
+  List.filled_by(found.size, index => {
+    previous = dive_before(found[index].dive, dives) else return :first_dive
+
+    // Placing a dive is the slow part, and the search has usually done it.
+    placed = if found.get(index - 1) is some(above) and above.dive == previous {
+      above
+    } else {
+      PlacedDive.of(previous, timeline)
+    }
+
+    between(placed, found[index], timeline.rate)
+  })
+}
+
+fn dive_before(dive: Dive, dives: [Dive]) -> Dive? {
+  dives.get(dives.partition_point(other => other.first.is_before(dive.first)) - 1)
+}
+
+fn between(earlier: PlacedDive, later: PlacedDive, rate: Rate) -> Interval {
+  if (earlier.end.time(), later.start.time()) is (some(end), some(start)) {
+    return :lasted(start - end)
   }
 
   // No ticks count the time that the logger lay dead.
-  if end.power_on != start.power_on { return :unknown }
-  :lasted(timeline.rate.elapsed(start.tick - end.tick))
+  if earlier.dive.last.power_on != later.dive.first.power_on { return :unknown }
+  :lasted(rate.elapsed(later.dive.first.tick - earlier.dive.last.tick))
 }
