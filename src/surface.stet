@@ -1,8 +1,11 @@
 // How long the diver was at the surface before a dive.
-import ./dives { Dive }
+part proofs/surface
+
+import ./dives { Dive, are_in_order }
 import ./rates { Rate }
 import ./search { PlacedDive }
-import ./timeline { Timeline }
+import ./stamps { Stamp }
+import ./timeline { Timeline, time_never_runs_backward }
 
 pub type Interval =
   | first_dive       // There's no dive before it.
@@ -27,6 +30,12 @@ pub fn intervals(found: [PlacedDive], dives: [Dive], timeline: Timeline) -> List
 }
 
 fn dive_before(dive: Dive, dives: [Dive]) -> Dive? {
+  claim if are_in_order(dives) {
+    every i in 0..dives.size {
+      if dives[i] == dive { result == dives.get(i - 1) }
+    }
+  }
+
   dives.get(dives.partition_point(other => other.first.is_before(dive.first)) - 1)
 }
 
