@@ -59,6 +59,26 @@ Two options say what counts as a dive, for `dives`, `days` and `readings --dive`
 - `--join SECONDS` then joins those that are at most that far apart, such as the parts of a dive that
   a trip up with a bag has split. It's a whole number from 0 to 86400.
 
+## Surface intervals
+`dives --surface` adds the time from the last reading of the dive before to the first of this one.
+```console
+$ divelog log fix 2:900 2027-01-04T10:15:00+11:00
+fix 5: in use
+$ divelog log dives --surface --zone Australia/Hobart
+DIVE    LENGTH  DEPTH   SURFACE  STATUS    START
+1:600  0:04:01  6.5 m         -  timed     2027-01-04T08:10:02+11:00 ±10s
+2:300  0:02:00    8 m   1:50:57  timed     2027-01-04T10:05:00+11:00 ±8s
+3:60   0:01:30  5.2 m  22:47:20  timed     2027-01-05T08:54:20+11:00 ±6s
+4:30   0:01:00  2.5 m   unknown  unplaced  not before 2027-01-05T09:00:27+11:00
+```
+It's measured as LENGTH is, so it's corrected for drift if both dives are timed. The dive before is
+the previous one that `--min-depth` and `--join` leave, even if your dates don't list it.
+- `-` marks the first of all your dives.
+- `unknown` means that the logger lost power between the two dives, and they aren't both timed, so
+  nothing says how long it lay dead. A fix in each of their power-ons gives the interval.
+- A figure that spans a power loss is only as good as the two dives' times, so look at their margins.
+  It also counts any diving that the dead logger missed as time at the surface.
+
 ## Commands
 Each is written `divelog STORE COMMAND`, where STORE is a folder. Without a FILE, it reads standard input.
 
@@ -71,8 +91,8 @@ Each is written `divelog STORE COMMAND`, where STORE is a folder. Without a FILE
 | `withdraw NUMBER`, `restore NUMBER` | Stops using a fix, or undoes that |
 | `tolerance PPM` | Changes how far the clock may drift. A lower one gives narrower ranges |
 | `fixes` | Lists the fixes, and why any is set aside |
-| `dives [--on DATE] [--from DATE] [--to DATE] [--zone NAME] [--min-depth METERS] [--join SECONDS]` | Lists dives. Days and times are in UTC unless you name a zone |
-| `days`, with the same options | Adds up the dives by the day that they started |
+| `dives [--on DATE] [--from DATE] [--to DATE] [--zone NAME] [--min-depth METERS] [--join SECONDS] [--surface]` | Lists dives. Days and times are in UTC unless you name a zone |
+| `days`, with the same options but for `--surface` | Adds up the dives by the day that they started |
 | `clock [--zone NAME]` | Shows each power-on's start and drift |
 | `readings [--dive STAMP [--min-depth METERS] [--join SECONDS]]` | Prints readings and their times as CSV |
 | `verify` | Checks every checksum |
@@ -160,6 +180,13 @@ exception: it changes no answer, so it isn't reported.
   the true count is at least the total, and at most the two together.
 - The other figures, which are TIME, DEPTH, IN, OUT and the totals' times, are only tested.
 
+**Surface intervals**
+- Given dives in the logger's order, each one that a search lists has the interval since the one
+  before it among them all, whatever the dates. Only the first of all has none.
+- If both their power-ons have a fix in use, it's the time from the one's last reading to the other's
+  first. Otherwise it goes by the ticks if they're in one power-on, and is unknown if they aren't.
+- It's never negative, even if the fixes are wrong.
+
 These are about the times as they're worked out, before they're printed. They take as given the
 journal's entries and the last stamp of each segment as they're read from the files, the list of dives,
 the dates that are asked for, and for a search, the start and end of each day.
@@ -167,12 +194,14 @@ the dates that are asked for, and for a search, the start and end of each day.
 ## What's only tested
 - The whole program, on drawn histories of downloads, fixes, withdrawals, restores and tolerances
   from a made-up logger whose true times are known (src/history.tests). What it prints has to keep
-  rules 1 to 5, 9 and 10 of NOTES.md, and to agree with a plain model (src/world.tests).
+  rules 1 to 5 and 9 to 11 of NOTES.md, and to agree with a plain model (src/world.tests).
 - That readings come back as they went in, and in order, and which downloads are refused, including
   for a wild tick.
 - That the same readings give the same answers, however they're split into downloads and ordered.
 - Finding dives, their order and their lengths, and that a fix that's twice in one download is added once.
 - That no fix adds, drops, splits or joins a dive, and which readings a joined dive has.
+- That `--surface` goes by the dives that the other options leave, puts each interval in its own
+  dive's row, and changes nothing else in the table.
 - Where days start and end, around each change of the clocks in every zone from 1800 to 2039.
 - Parsing and printing, and that a download that's cut short never gives a wrong reading or fix.
 - That a kill, a power cut or a failing disk leaves all of a change or none, and that two commands
