@@ -126,43 +126,54 @@ exception: it changes no answer, so it isn't reported.
   sealing the same download again. Repeating `init` doesn't count.
 
 ## What's proved
+The proofs cover how answers are worked out. Reading your input, saving and loading it, finding the
+dives in the readings, and printing are only tested. So is where each day of a search starts and ends.
+
+Some rules hold only **if the logger is sound,** which means all of these:
+- Each fix in use is right to within a second.
+- The clock kept within its tolerance.
+- The power-ons happened in the order of their numbers.
+- No wild tick has been sealed. One can put every later dive on the wrong date.
+
 **Files**
 - The program never changes, renames or removes a file of the store. It only saves under a free name.
 
 **Filling a hole**
-- Comparing a download with a segment's readings, if those are in order, fails just when it gives one
-  of them another depth. Otherwise it finds just the readings that the segment lacks.
-- Merging those with the segment's loses, adds and alters none, and puts them in the logger's order.
-  Finding the segment, saving the result and using it in place of the old one are only tested.
+- Given a segment whose readings are in order, a download clashes with it just when it gives one of
+  them another depth. Otherwise just the readings that the segment lacks are taken as new.
+- Merging the new readings with the old loses, adds and alters none, and puts them in the logger's
+  order. Finding the segment, and using the result in its place, are only tested.
 
 **Fixes**
 - Adding, withdrawing or restoring a fix, or changing the tolerance, does just that. No fix is lost,
   altered or renumbered, and a change is only skipped if the store already has it.
-- Between any two fixes in use, time never runs backward, and the ticks fit the time to within the
-  tolerance and two seconds.
+- Between any two fixes in use, time never runs backward, and there's time enough for the ticks,
+  allowing for the tolerance and two seconds. If they're in one power-on, there isn't too much time
+  either. Across a power loss, any extra is taken as time that the logger lay dead.
 - A fix that's withdrawn or set aside is never used, and withdrawing one gives the times that there
   would have been without it.
 - A fix is only set aside if it conflicts with an earlier one that's in use, and its reason gives that
-  fix and the true conflict. If the clock kept within its tolerance, two fixes that are right can
-  only conflict if they're for one tick, or were taken under two seconds apart.
+  fix and the true conflict.
+- If the logger is sound, two fixes that are right can only conflict if they're for one tick, or were
+  taken under two seconds apart.
 
 **Times**
 - A later reading never gets an earlier time, or a range that lies wholly before an earlier one's.
 - A reading is timed if, and only if, its own power-on has a fix in use. Otherwise it's bounded if
   there's one on each side, and unplaced if not.
-- If each fix in use is right to within a second, the clock kept within its tolerance, and the
-  power-ons happened in the order of their numbers, then a reading's true time is inside its range.
-  That includes counting the ticks across power-ons. Rounding a range to seconds never narrows it.
+- If the logger is sound, a reading's true time is inside its range, even if the nearest fix is in
+  another power-on. Rounding a range to seconds never narrows it.
 - A range is no wider than the nearest fix on each side allows, given the ticks between them, the
   tolerance and two seconds.
-- A best time is inside its range. If the above holds and the clock also had one steady drift, then
-  between two fixes of its power-on it's within 1.001 seconds of the truth. Beyond them, add the
-  error in the measured drift for each tick. That error is at most 4.001 seconds in the span from the
-  power-on's first fix to its last, plus a part per million. With just one fix, it's the whole drift.
+- The time that's given for a timed reading is inside its range.
+- If the logger is sound and its drift never varied, that time is within 1.001 seconds of the truth
+  between two fixes of its power-on. Outside them, the error can grow with the distance. Each stretch
+  as long as from the first fix to the last adds at most 4.001 seconds, plus a millionth of that
+  stretch. With just one fix, the drift isn't known, so all of it adds to the error.
 
 **Searches**
-- A search lists each dive whose ranges reach into the period, and no other. It lists them once
-  each, in the order that it's given them, and each with its own times.
+- A search lists each dive whose ranges reach into the dates asked for, and no other. It lists each
+  once, with its own times, and doesn't reorder them.
 
 **What counts as a dive**
 - Given dives in the logger's order, `--min-depth` drops just those that are shallower, and `--join`
@@ -171,8 +182,8 @@ exception: it changes no answer, so it isn't reported.
   its first part's start to its last part's end, and has their greatest depth.
 
 **Accounts**
-- A dive's possible days hold the local date of every time in its first reading's range, in any zone.
-  The first and the last are each the date of such a time.
+- A dive's possible days run from the earliest local date in its range to the latest, in any zone.
+  That the range used is its start's, and not its end's, is only tested.
 - A dive is counted in exactly one row if any of its possible days is asked for, and otherwise in none.
   The dates don't alter a row's count. Rows are in order of their days, and none is empty.
 - The total counts just the dives whose possible days were all asked for, which with no dates is every
@@ -181,15 +192,16 @@ exception: it changes no answer, so it isn't reported.
 - The other figures, which are TIME, DEPTH, IN, OUT and the totals' times, are only tested.
 
 **Surface intervals**
-- Given dives in the logger's order, each one that a search lists has the interval since the one
-  before it among them all, whatever the dates. Only the first of all has none.
-- If both their power-ons have a fix in use, it's the time from the one's last reading to the other's
-  first. Otherwise it goes by the ticks if they're in one power-on, and is unknown if they aren't.
+- Given dives in the logger's order, each one that's listed has the interval since the dive before it,
+  even if the dates leave that one out. Only the first of all has none.
+- If both dives are timed, the interval runs from the time given for the earlier one's last reading to
+  that for the later one's first. Otherwise it goes by the ticks if they're in one power-on, and is
+  unknown if they aren't.
 - It's never negative, even if the fixes are wrong.
 
-These are about the times as they're worked out, before they're printed. They take as given the
-journal's entries and the last stamp of each segment as they're read from the files, the list of dives,
-the dates that are asked for, and for a search, the start and end of each day.
+**Nothing proves that you really rested that long.** An interval is only as good as those two times.
+And a gap of over five minutes in the readings ends a dive, so it counts as time at the surface even
+if you were under water.
 
 ## What's only tested
 - The whole program, on drawn histories of downloads, fixes, withdrawals, restores and tolerances
@@ -198,7 +210,8 @@ the dates that are asked for, and for a search, the start and end of each day.
 - That readings come back as they went in, and in order, and which downloads are refused, including
   for a wild tick.
 - That the same readings give the same answers, however they're split into downloads and ordered.
-- Finding dives, their order and their lengths, and that a fix that's twice in one download is added once.
+- Finding dives, their order and their lengths.
+- That a download's fixes are numbered in the order of its lines, and one that's there twice is added once.
 - That no fix adds, drops, splits or joins a dive, and which readings a joined dive has.
 - That `--surface` goes by the dives that the other options leave, puts each interval in its own
   dive's row, and changes nothing else in the table.
