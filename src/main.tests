@@ -897,6 +897,19 @@ test "a power-on whose dives are dropped needs no fix for an interval to span it
   })
 }
 
+test "missing readings aren't shown as rest" with scenarios {
+  with_tool(() => {
+    _ = ok("init")
+    _ = ok("seal", "1,10,12\n1,300,12\n1,900,12\n1,1200,12\n")
+    expect ok("dives --surface") == """
+      DIVE    LENGTH  DEPTH          SURFACE  STATUS    START
+      1:10   0:04:50   12 m                -  unplaced  unknown
+      1:900  0:05:00   12 m  at most 0:10:00  unplaced  unknown
+
+      """
+  })
+}
+
 test "only dives takes --surface, and it has no value" with scenarios {
   with_two_days(() => {
     for command in ["days", "readings", "clock", "fixes", "verify", "init", "seal"] {
