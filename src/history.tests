@@ -408,7 +408,7 @@ fn expect_true_count_in_range(world: World, query: Query) {
 }
 
 // The time from one reading to a later one. Rule 4 leaves it unknown across a power loss, unless
-// both have times.
+// both have times. Rule 12 makes it only a limit, unless a reading shows the diver at the surface.
 fn surface_text(world: World, from: Printed, to: Printed) -> Text {
   interval = match (from.time, to.time) {
     (some(end), some(start)) => start - end
@@ -417,7 +417,11 @@ fn surface_text(world: World, from: Printed, to: Printed) -> Text {
     else => return "unknown"
   }
 
-  duration_text((interval + 500) / 1000)
+  has_surfaced = world.sealed().any(sample => {
+    sample.depth < 0.5 and position(from.stamp) < position(sample.stamp) < position(to.stamp)
+  })
+
+  "{if has_surfaced { "" } else { "at most " }}{duration_text((interval + 500) / 1000)}"
 }
 
 // Rule 11: the model's intervals take no notice of dates. The rest of the table stays as it was.
