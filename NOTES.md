@@ -1,10 +1,7 @@
 # Notes
 
 ## Open questions
-- What should SURFACE show if the logger lost power between two dives, and either isn't timed? The
-  ticks don't say how long it lay dead, so a figure would be invented, against rule 4. It shows
-  `unknown`, since `-` means that there was no dive before. Would a lower limit, such as "at least
-  0:12:00", be wanted? It could mislead, as the logger may have died under water.
+None.
 
 ## Rules that must always hold
 1. A reading that I've stored is never changed or lost, whatever I do with fixes.
@@ -27,6 +24,7 @@
    least the total, and at most the total plus the "perhaps".
 10. Whatever the options, no fix adds, drops, splits or joins a dive.
 11. Dates only choose the dives, and never alter a surface interval.
+12. An interval with no shallow reading in it is never shown as a plain figure.
 
 ## Other rules
 - A dive is a run of readings at 0.5 m or deeper. A shallower reading ends it, and so does a power

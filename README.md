@@ -74,10 +74,14 @@ DIVE    LENGTH  DEPTH   SURFACE  STATUS    START
 It's measured as LENGTH is, so it's corrected for drift if both dives are timed. The dive before is
 the previous one that `--min-depth` and `--join` leave, even if your dates don't list it.
 - `-` marks the first of all your dives.
+- `at most 0:10:00` means that no reading shallower than 0.5 m lies between the two dives, so you may
+  have been under water throughout. A dropped dive's readings aren't shallow ones.
 - `unknown` means that the logger lost power between the two dives, and they aren't both timed, so
   nothing says how long it lay dead. A fix in each of their power-ons gives the interval.
 - A figure that spans a power loss is only as good as the two dives' times, so look at their margins.
-  It also counts any diving that the dead logger missed as time at the surface.
+
+**Missing readings can still hide diving in an unmarked interval.** One shallow reading makes the
+figure plain, however much of the rest is a hole in a download or time that the logger lay dead.
 
 ## Commands
 Each is written `divelog STORE COMMAND`, where STORE is a folder. Without a FILE, it reads standard input.
@@ -108,8 +112,8 @@ tick that was garbled as the battery died, so cut out the line that it names and
 ## The files
 Each change adds one numbered file with checksums, to `segments/` for readings or to `fixes/` for
 the rest (src/sealed.stet has the layout). It then adds a receipt to `receipts/`, which counts those
-files. A search or an account reads only the segments' index. Five million readings take 16 MB, and about half a
-second to seal and a tenth to search.
+files. A search or an account reads only the segments' index, but `--surface` needs the readings too.
+Five million readings take 16 MB, and about half a second to seal and a tenth or two to search.
 
 A reading that fills a hole is sealed with a copy of the segment around it, of up to 16,384 readings
 or about 50 KB. Queries use that in place of the old one, whose file stays as it is. Stores from
@@ -200,13 +204,12 @@ Some rules hold only **if the logger is sound,** which means all of these:
 - It's never negative, even if the fixes are wrong.
 
 **Nothing proves that you really rested that long.** An interval is only as good as those two times.
-And a gap of over five minutes in the readings ends a dive, so it counts as time at the surface even
-if you were under water.
+And a plain figure only shows that you were at the surface at some point in it.
 
 ## What's only tested
 - The whole program, on drawn histories of downloads, fixes, withdrawals, restores and tolerances
   from a made-up logger whose true times are known (src/history.tests). What it prints has to keep
-  rules 1 to 5 and 9 to 11 of NOTES.md, and to agree with a plain model (src/world.tests).
+  rules 1 to 5 and 9 to 12 of NOTES.md, and to agree with a plain model (src/world.tests).
 - That readings come back as they went in, and in order, and which downloads are refused, including
   for a wild tick.
 - That the same readings give the same answers, however they're split into downloads and ordered.

@@ -60,6 +60,19 @@ pub fn find(readings: [Reading], ticks_per_second: TicksPerSecond) -> List<Dive>
   finder.dives
 }
 
+// The stamp of the first in each run of shallow readings. Those are enough to tell whether the
+// diver came up between two dives.
+pub fn surfacings(readings: [Reading]) -> List<Stamp> {
+  var stamps = List<Stamp>(), was_shallow = false
+  for reading in readings {
+    is_shallow = reading.depth < min_depth
+    if is_shallow and not was_shallow { stamps.push(reading.stamp) }
+    was_shallow = is_shallow
+  }
+
+  stamps
+}
+
 // Makes one dive of this and a later one in its power-on.
 pub fn Dive.through(self, later: Dive) -> Dive {
   Dive { first: @first, last: later.last, max_depth: max(@max_depth, later.max_depth) }

@@ -198,7 +198,12 @@ fn print_dives(dir: Path, wanted: Search, columns: Columns) {
   log = Store.open(dir)
   (dives, timeline) = (log.dives(wanted.counting()), log.review().timeline)
   found = search.dives_in(period, dives, timeline)
-  intervals = if columns.surface { some(surface.intervals(found, dives, timeline)) } else { none }
+  intervals = if columns.surface {
+    some(surface.intervals(found, dives, log.surfacings(), timeline))
+  } else {
+    none
+  }
+
   io.with_stdout(print => print(report.dives_table(found, intervals, log.journal.rate, local)))
 }
 

@@ -634,7 +634,7 @@ test "the largest ticks and tolerance give times beyond the calendar, and no cra
       "fix {each("1:0", "1:1000000000000000", "4294967295:1000000000000000")} 2027-01-01T00:00:00Z"
     )
     expect dives_found("--zone Pacific/Kiritimati") == "1:0 1:1000000000000000 4294967295:0"
-    expect surface_column() == "- 277777777777:46:40 unknown"
+    expect surface_column() == "- at most 277777777777:46:40 unknown"
     expect ok("clock").lines().size == 4
     expect ok("days --zone Pacific/Kiritimati").ends_with("\ntotal: 3 dives, 0:00:00\n")
     readings = ok("readings")
@@ -873,7 +873,10 @@ test "a timed surface interval is corrected for drift, and follows the dives tha
 
 // The SURFACE of each dive, with spaces between them.
 fn surface_column(options: Str = "") -> Text {
-  ok("dives --surface {options}").lines()[1..].map(line => line.words().list()[4]).join(" ")
+  ok("dives --surface {options}")
+    .lines()[1..]
+    .map(line => line.cut_text(" m ").1?.trim().cut_text("  ").0 else panic("it has a depth"))
+    .join(" ")
 }
 
 test "a surface interval only spans a power loss if both dives are timed" with scenarios {
@@ -893,7 +896,7 @@ test "a power-on whose dives are dropped needs no fix for an interval to span it
     _ = ok("seal", "1,0,0.6\n1,50,0\n1,100,5\n2,100,0.6\n3,100,5\n")
     _ = ok("add-fixes", "1,0,2027-01-01T00:00:00Z\n3,0,2027-01-06T00:00:00.500Z\n")
     expect surface_column() == "- 0:01:40 unknown unknown"
-    expect surface_column("--min-depth 1") == "- 120:00:01"
+    expect surface_column("--min-depth 1") == "- at most 120:00:01"
   })
 }
 
@@ -907,6 +910,36 @@ test "missing readings aren't shown as rest" with scenarios {
       1:900  0:05:00   12 m  at most 0:10:00  unplaced  unknown
 
       """
+  })
+}
+
+test "only a reading under 0.5 m makes an interval plain, whichever download it's in"
+    with scenarios {
+  with_tool(() => {
+    _ = ok("init")
+    _ = ok("seal", "1,0,0\n1,10,12\n1,900,12\n1,910,0\n1,920,12\n")
+    _ = ok("seal", "3,0,12\n3,10,0\n")
+    _ = ok("add-fixes", "1,0,2027-01-04T08:00:00Z\n3,0,2027-01-04T09:15:20Z\n")
+    (filling, column) = each(
+      ("", "- at most 0:14:50 0:00:20 at most 1:00:00"),
+      ("1,450,0.5\n2,0,0.5\n", "- at most 0:14:50 0:00:20 at most 1:00:00"),
+      ("1,450,0.499\n", "- 0:14:50 0:00:20 at most 1:00:00"),
+      ("1,921,0\n", "- at most 0:14:50 0:00:20 1:00:00"),
+      ("2,0,0.499\n", "- at most 0:14:50 0:00:20 1:00:00"),
+    )
+    _ = ok("seal", filling)
+    expect surface_column("--min-depth 1") == column
+  })
+}
+
+test "an interval isn't guessed at if the readings that it needs are damaged" with scenarios {
+  with_two_days(() => {
+    name = "segments/00000001"
+    var contents = scenarios.read_file_bytes("log/{name}") else panic("the store has it")
+    contents[contents.size - 1] ^= 1
+    scenarios.write_file("log/{name}", contents)
+    expect run_command("log dives --surface")
+      == failed(3, "the store is damaged: {name} fails its checksum")
   })
 }
 

@@ -108,6 +108,7 @@ fn interval_cell(interval: Interval) -> Text {
   match interval {
     :first_dive => "-"
     :lasted(ms) => time_text.length(ms)
+    :at_most(ms) => "at most {time_text.length(ms)}"
     :unknown => "unknown"
   }
 }

@@ -50,10 +50,6 @@ pub fn read_head<T: Bytes<Anywhere> + Owned>(folder: io.Folder, name: Str) -> He
   Head { value, body_at: head_at + head_size }
 }
 
-pub fn read_block(folder: io.Folder, name: Str, at: Size, size: Size) -> List<u8> {
-  open(folder, name).read_exact(at, size) else fail damaged(name, :wrong_size)
-}
-
 // A series is a subfolder whose files are numbered from 1, so that a lost one leaves a gap.
 pub fn name_in(series: Str, number: Int) -> Text { "{series}/{number.zero_pad(8)}" }
 
@@ -70,7 +66,7 @@ pub fn numbers_in(folder: io.Folder, series: Str) -> List<Size> {
   names.filter_map(name => Size.of(try name.parse_digits(10)))
 }
 
-fn open(folder: io.Folder, name: Str) -> io.File {
+pub fn open(folder: io.Folder, name: Str) -> io.File {
   folder.open(name) catch io.Error { reason: :missing, .. } { fail damaged(name, :missing) }
 }
 

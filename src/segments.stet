@@ -55,6 +55,14 @@ pub fn Segment.unpack(self, block: [u8]) -> List<Reading>? {
   readings
 }
 
+// Those of its two ends that are shallow. Returns none if it has two dives or more, since only its
+// block can say whether a shallow reading or a silence parts them.
+pub fn Segment.shallow_ends(self) -> List<Stamp>? {
+  if @dives.size > 1 { return none }
+
+  [@first, @last].filter(end => not @dives.any(dive => dive.has(end)))
+}
+
 pub fn Segment.overlaps(self, first: Stamp, last: Stamp) -> Bool {
   not @last.is_before(first) and not last.is_before(@first)
 }

@@ -207,9 +207,27 @@ pub fn Store.dive_at(self, stamp: Stamp, counting: Counting) -> Dive {
   @dives(counting).first_where(dive => dive.has(stamp)) else fail Refusal.no_dive(stamp)
 }
 
+// The stamps of some shallow readings, in the logger's order. If there's any between two dives, one
+// of these is between them too.
+pub fn Store.surfacings(self) -> List<Stamp> {
+  var stamps = List<Stamp>()
+  for _, in_file in @segments.group_by(stored => stored.file_number) {
+    file = sealed.open(@folder, in_file[0].file())
+    for stored in in_file {
+      stamps.append(stored.segment.shallow_ends() else dives.surfacings(stored.read_from(file)))
+    }
+  }
+
+  stamps.sorted_by(stamp => (stamp.power_on, stamp.tick))
+}
+
 pub fn Store.readings_in(self, stored: Stored) -> List<Reading> {
-  block = sealed.read_block(@folder, stored.file(), stored.block_at, stored.segment.size)
-  stored.segment.unpack(block) else fail sealed.damaged(stored.file(), :checksum)
+  stored.read_from(sealed.open(@folder, stored.file()))
+}
+
+fn Stored.read_from(self, file: io.File) -> List<Reading> {
+  block = file.read_exact(@block_at, @segment.size) else fail sealed.damaged(@file(), :wrong_size)
+  @segment.unpack(block) else fail sealed.damaged(@file(), :checksum)
 }
 
 // Seals the readings that the store doesn't have yet, and returns how many those were. A logger's

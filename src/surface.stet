@@ -8,13 +8,19 @@ import ./stamps { Stamp }
 import ./timeline { Timeline, time_never_runs_backward }
 
 pub type Interval =
-  | first_dive       // There's no dive before it.
-  | lasted(ms: Int)  // It's measured as a dive's length is.
-  | unknown          // The logger lost power in it, and a dive at one end isn't timed.
+  | first_dive        // There's no dive before it.
+  | lasted(ms: Int)   // It's measured as a dive's length is.
+  | at_most(ms: Int)  // So is this, but no reading in it shows the diver at the surface.
+  | unknown           // The logger lost power in it, and a dive at one end isn't timed.
 
 // The interval before each dive that a search found. `dives` are all those that count, in the
-// logger's order, whatever their dates.
-pub fn intervals(found: [PlacedDive], dives: [Dive], timeline: Timeline) -> List<Interval> {
+// logger's order, whatever their dates. `surfacings` are in that order too.
+pub fn intervals(
+  found: [PlacedDive],
+  dives: [Dive],
+  surfacings: [Stamp],
+  timeline: Timeline,
+) -> List<Interval> {
   List.filled_by(found.size, index => {
     previous = dive_before(found[index].dive, dives) else return :first_dive
 
@@ -25,7 +31,7 @@ pub fn intervals(found: [PlacedDive], dives: [Dive], timeline: Timeline) -> List
       PlacedDive.of(previous, timeline)
     }
 
-    between(placed, found[index], timeline.rate)
+    between(placed, found[index], surfacings, timeline.rate)
   })
 }
 
@@ -39,12 +45,21 @@ fn dive_before(dive: Dive, dives: [Dive]) -> Dive? {
   dives.get(dives.partition_point(other => other.first.is_before(dive.first)) - 1)
 }
 
-fn between(earlier: PlacedDive, later: PlacedDive, rate: Rate) -> Interval {
-  if (earlier.end.time(), later.start.time()) is (some(end), some(start)) {
-    return :lasted(start - end)
-  }
+fn between(earlier: PlacedDive, later: PlacedDive, surfacings: [Stamp], rate: Rate) -> Interval {
+  ms = time_between(earlier, later, rate) else return :unknown
+  has_surfaced = any_between(surfacings, earlier.dive.last, later.dive.first)
+  if has_surfaced { :lasted(ms) } else { :at_most(ms) }
+}
+
+fn any_between(stamps: [Stamp], from: Stamp, to: Stamp) -> Bool {
+  next = stamps.get(stamps.partition_point(stamp => not from.is_before(stamp)))
+  next is some(stamp) and stamp.is_before(to)
+}
+
+fn time_between(earlier: PlacedDive, later: PlacedDive, rate: Rate) -> Int? {
+  if (earlier.end.time(), later.start.time()) is (some(end), some(start)) { return start - end }
 
   // No ticks count the time that the logger lay dead.
-  if earlier.dive.last.power_on != later.dive.first.power_on { return :unknown }
-  :lasted(rate.elapsed(later.dive.first.tick - earlier.dive.last.tick))
+  if earlier.dive.last.power_on != later.dive.first.power_on { return none }
+  Int(rate.elapsed(later.dive.first.tick - earlier.dive.last.tick))
 }

@@ -54,8 +54,10 @@ expect_equal "$(cksum log/segments/*)" "$segments"
 expect_equal "$("$PROGRAM" log verify)" "5,000,000 readings and 25,000 fixes are intact"
 
 # A download with a hole in every power-on, and then the complete one, gives the same store.
+# Until then, each hole is under water at both ends.
 "$PROGRAM" holes init
 awk 'NR % 5000 < 70 || NR % 5000 > 2150' readings.csv | "$PROGRAM" holes seal > /dev/null
+expect_equal "$("$PROGRAM" holes dives --surface | grep -c ' at most 0:34:42 ')" 1000
 expect_equal "$("$PROGRAM" holes seal readings.csv)" "sealed 2,081,000 readings, 2,919,000 already stored"
 cp log/fixes/* holes/fixes/
 for query in dives days clock verify; do

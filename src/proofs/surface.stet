@@ -6,17 +6,22 @@ part of surface
 pub proof fn dates_never_alter_an_interval(
   period: search.Period,
   dives: [Dive],
+  surfacings: [Stamp],
   timeline: Timeline,
 ) {
   require are_in_order(dives), every dive in dives { timeline.odometer.has_reached(dive.last) }
 
   claim if search.dives_in(period, dives, timeline) returns found {
-    if intervals(found, dives, timeline) returns shown {
+    if intervals(found, dives, surfacings, timeline) returns shown {
       shown.size == found.size and every row in 0..found.size {
         every i in 0..dives.size {
           if found[row].dive == dives[i] {
             shown[row]
-              == if i == 0 { :first_dive } else { measure(dives[i - 1], dives[i], timeline) }
+              == if i == 0 {
+                :first_dive
+              } else {
+                measure(dives[i - 1], dives[i], surfacings, timeline)
+              }
           }
         }
       }
@@ -24,32 +29,46 @@ pub proof fn dates_never_alter_an_interval(
   }
 }
 
-spec fn measure(earlier: Dive, later: Dive, timeline: Timeline) -> Interval {
-  between(PlacedDive.of(earlier, timeline), PlacedDive.of(later, timeline), timeline.rate)
+spec fn measure(earlier: Dive, later: Dive, surfacings: [Stamp], timeline: Timeline) -> Interval {
+  between(
+    PlacedDive.of(earlier, timeline),
+    PlacedDive.of(later, timeline),
+    surfacings,
+    timeline.rate,
+  )
 }
 
-pub proof fn no_interval_is_invented(earlier: Dive, later: Dive, timeline: Timeline) {
+pub proof fn no_interval_is_invented(
+  earlier: Dive,
+  later: Dive,
+  surfacings: [Stamp],
+  timeline: Timeline,
+) {
   require timeline.odometer.has_reached(earlier.last), timeline.odometer.has_reached(later.last)
   require earlier.last.is_before(later.first)
 
   spec (from, to) = (earlier.last, later.first)
-  spec interval = measure(earlier, later, timeline)
+  spec interval = measure(earlier, later, surfacings, timeline)
 
   // It's the time between the two readings if both their power-ons have a fix. Otherwise it goes by
   // the ticks, and there's no figure at all if the logger lost power.
   claim if has_fix(timeline, from) and has_fix(timeline, to) {
     (timeline.place(from).time(), timeline.place(to).time()) is (some(end), some(start))
-      and interval == :lasted(start - end)
+      and figure(interval) == start - end
   } else if from.power_on == to.power_on {
-    interval == :lasted((to.tick - from.tick) * 1000 / timeline.rate.ticks_per_second)
+    figure(interval) == (to.tick - from.tick) * 1000 / timeline.rate.ticks_per_second
   } else {
     interval == :unknown
   }
 
   // It's never negative, even if the fixes are wrong.
-  claim if interval is :lasted(ms) { ms >= 0 }
+  claim if figure(interval) is some(ms) { ms >= 0 }
 
   time_never_runs_backward(timeline, from, to)
+}
+
+spec fn figure(interval: Interval) -> Int? {
+  if interval is :lasted(ms) | :at_most(ms) { ms } else { none }
 }
 
 spec fn has_fix(timeline: Timeline, stamp: Stamp) -> Bool {
