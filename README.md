@@ -202,6 +202,8 @@ Some rules hold only **if the logger is sound,** which means all of these:
   that for the later one's first. Otherwise it goes by the ticks if they're in one power-on, and is
   unknown if they aren't.
 - It's never negative, even if the fixes are wrong.
+- Given the points at which you came up, in order, a figure is plain just when one of them lies
+  between the two dives. Otherwise it's `at most`. Gathering those from the store is only tested.
 
 **Nothing proves that you really rested that long.** An interval is only as good as those two times.
 And a plain figure only shows that you were at the surface at some point in it.

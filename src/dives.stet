@@ -63,6 +63,14 @@ pub fn find(readings: [Reading], ticks_per_second: TicksPerSecond) -> List<Dive>
 // The stamp of the first in each run of shallow readings. Those are enough to tell whether the
 // diver came up between two dives.
 pub fn surfacings(readings: [Reading]) -> List<Stamp> {
+  claim every stamp in result {
+    any reading in readings { reading.stamp == stamp and reading.depth < 0.5 }
+  }
+
+  claim every i in 1..readings.size {
+    if readings[i - 1].depth >= 0.5 and readings[i].depth < 0.5 { result.has(readings[i].stamp) }
+  }
+
   var stamps = List<Stamp>(), was_shallow = false
   for reading in readings {
     is_shallow = reading.depth < min_depth

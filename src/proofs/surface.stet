@@ -67,6 +67,27 @@ pub proof fn no_interval_is_invented(
   time_never_runs_backward(timeline, from, to)
 }
 
+// A figure is plain just when the diver is known to have come up between the two dives.
+pub proof fn no_rest_is_invented(
+  earlier: Dive,
+  later: Dive,
+  surfacings: [Stamp],
+  timeline: Timeline,
+) {
+  require timeline.odometer.has_reached(earlier.last), timeline.odometer.has_reached(later.last)
+  require earlier.last.is_before(later.first)
+  require every j in 0..surfacings.size {
+    every i in 0..j { not surfacings[j].is_before(surfacings[i]) }
+  }
+
+  spec interval = measure(earlier, later, surfacings, timeline)
+  claim if figure(interval) is not none {
+    (interval is :lasted(_)) == any stamp in surfacings {
+      earlier.last.is_before(stamp) and stamp.is_before(later.first)
+    }
+  }
+}
+
 spec fn figure(interval: Interval) -> Int? {
   if interval is :lasted(ms) | :at_most(ms) { ms } else { none }
 }
