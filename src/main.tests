@@ -953,3 +953,27 @@ test "only dives takes --surface, and it has no value" with scenarios {
     expect run_command("log dives --surface=1").exit_code == 2
   })
 }
+
+test "a search that finds nothing still says that a fix is set aside" with scenarios {
+  with_tool(() => {
+    _ = ok("init")
+    (readings, fixes) = each(
+      // The first fix is a year early.
+      ("1,600,4\n", "1,0,2026-01-04T08:00:00Z\n1,1000,2027-01-04T08:16:40Z\n"),
+      // Both fixes are right, but a wild tick lies between them.
+      ("1,20000000,0\n2,300,3\n", "1,0,2027-01-03T08:00:00Z\n2,0,2027-01-04T08:00:00Z\n"),
+    )
+    _ = ok("seal", readings)
+    _ = ok("add-fixes", fixes)
+    stderr = "divelog: 1 fix is set aside, so the times may be wrong. `fixes` tells why\n"
+    expect run_command("log dives --on 2027-01-04")
+      == CommandResult { stdout: "DIVE  LENGTH  DEPTH  STATUS  START\n", stderr }
+    expect run_command("log days --on 2027-01-04") == CommandResult {
+      stdout: "DAY  DIVES  TIME  DEPTH  IN  OUT\ntotal: 0 dives, 0:00:00\n",
+      stderr,
+    }
+
+    _ = ok("withdraw 1")
+    expect dives_found("--on 2027-01-04") != ""
+  })
+}
