@@ -12,8 +12,19 @@ import ./world { Download, Habit, Sample, Told, World, ns_per_ms, pick }
 
 fn ok(arguments: Str, input: Str = "") -> Text {
   result = run_command(arguments, input: input)
-  expect (result.exit_code, result.stderr) == (0, "")
+  expect (result.exit_code, result.stderr) == (0, warning_for(arguments))
   result.stdout
+}
+
+// Each command that gives times has to say how many fixes are set aside, and no other may. This
+// goes by what `fixes` lists, which `expect_fixes_judged` compares with the model.
+fn warning_for(arguments: Str) -> Text {
+  [store, "dives" | "days" | "clock" | "readings", ..] = arguments.words().list() else return ""
+  count = run_command("{store} fixes").stdout.count("  set aside: ")
+  if count == 0 { return "" }
+
+  subject: Text = if count == 1 { "1 fix is" } else { "{count} fixes are" }
+  "divelog: {subject} set aside, so the times may be wrong. `fixes` tells why\n"
 }
 
 // The cells of a table whose columns are at least two spaces apart, without its headings.
