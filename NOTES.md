@@ -65,6 +65,8 @@ None.
   fixes or rate are taken as this logger's.
 - Of two conflicting fixes, the one that arrived later is set aside, and its reason names the other.
   If the earlier one was the bad one, withdraw it.
+- The warning that fixes are set aside comes before any output, and before `readings --dive` says that
+  there's no such dive.
 - A fix that runs backward by under two seconds is set aside, even if it's right. That takes two
   fixes under two seconds apart, so the other one gives nearly the same times.
 - A store is meant for up to some tens of thousands of fixes, since each command judges them all

@@ -20,6 +20,11 @@ $ divelog log fix 3:400 2027-01-03T09:00:00+11:00
 fix 3: set aside: time would run backward between it and fix 2 (1:2000 at 2027-01-03T21:33:26Z)
 $ divelog log fix 3:400 2027-01-05T09:00:00+11:00
 fix 4: in use
+$ divelog log dives --on 2027-01-01
+divelog: 1 fix is set aside, so the times may be wrong. `fixes` tells why
+DIVE  LENGTH  DEPTH  STATUS  START
+$ divelog log withdraw 3
+fix 3: withdrawn
 $ divelog log dives --from 2027-01-04 --to 2027-01-05 --zone Australia/Hobart
 DIVE    LENGTH  DEPTH  STATUS    START
 1:600  0:04:01  6.5 m  timed     2027-01-04T08:10:02+11:00 ±10s
@@ -33,6 +38,10 @@ DIVE    LENGTH  DEPTH  STATUS    START
 - An **unplaced** dive lacks a fix on one side or both.
 
 A search lists each dive that its dates can't rule out, so a dive can turn up on several days.
+
+**A wrong fix or a sealed wild tick can put dives on the wrong dates,** and get the right fix set
+aside. So while any fix is set aside, `dives`, `days`, `clock` and `readings` say so on standard error,
+even if they list nothing. Look at `fixes`, and withdraw the one that's wrong.
 
 ## A month's account
 `days` counts each dive once, on the day that it started, even if it ran past midnight.
@@ -220,6 +229,7 @@ And a plain figure only shows that you were at the surface at some point in it.
 - That no fix adds, drops, splits or joins a dive, and which readings a joined dive has.
 - That `--surface` goes by the dives that the other options leave, puts each interval in its own
   dive's row, and changes nothing else in the table.
+- That each command that gives times says how many fixes are set aside.
 - Where days start and end, around each change of the clocks in every zone from 1800 to 2039.
 - Parsing and printing, and that a download that's cut short never gives a wrong reading or fix.
 - That a kill, a power cut or a failing disk leaves all of a change or none, and that two commands

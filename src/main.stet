@@ -10,7 +10,7 @@ import ./counting { Counting, JoinSeconds, MinDepth }
 import ./days { Days }
 import ./fixes { Fix }
 import ./input
-import ./journal { Entry }
+import ./journal { Entry, Review }
 import ./odometer
 import ./rates { Rate, TicksPerSecond, Tolerance }
 import ./readings { ChangedDepth, Reading, WildTick, max_days }
@@ -20,6 +20,7 @@ import ./search { Period }
 import ./stamps { Stamp }
 import ./store { Store }
 import ./surface
+import ./timeline { Timeline }
 
 // No file is ever changed, renamed or removed. The only write is a save under a name that's free.
 claim never uses files except [
@@ -192,11 +193,23 @@ fn print_fixes(dir: Path) {
 
 fn load_zone(name: ZoneName) -> Zone { tzdata.load(name) else panic("its type says that it loads") }
 
+// Each command that gives times gets them here. A fix that's set aside may be the right one.
+fn timeline_with_warning(log: Store) -> Timeline {
+  Review { timeline, verdicts } = log.review()
+  set_aside = verdicts.count(verdict => verdict is :set_aside(_))
+  if set_aside > 0 {
+    subject = set_aside.with_noun("fix is", "fixes are")
+    warn("{subject} set aside, so the times may be wrong. `fixes` tells why")
+  }
+
+  timeline
+}
+
 fn print_dives(dir: Path, wanted: Search, columns: Columns) {
   local = load_zone(wanted.zone)
   period = Period.of_days(wanted.on else wanted.from, wanted.on else wanted.to, local)
   log = Store.open(dir)
-  (dives, timeline) = (log.dives(wanted.counting()), log.review().timeline)
+  (dives, timeline) = (log.dives(wanted.counting()), timeline_with_warning(log))
   found = search.dives_in(period, dives, timeline)
   intervals = if columns.surface {
     some(surface.intervals(found, dives, log.surfacings(), timeline))
@@ -211,18 +224,18 @@ fn print_days(dir: Path, wanted: Search) {
   local = load_zone(wanted.zone)
   asked = Days.of_dates(wanted.on else wanted.from, wanted.on else wanted.to)
   log = Store.open(dir)
-  found = Account.of(asked, log.dives(wanted.counting()), log.review().timeline, local)
+  found = Account.of(asked, log.dives(wanted.counting()), timeline_with_warning(log), local)
   io.with_stdout(print => print(report.days_table(found, local)))
 }
 
 fn print_clock(dir: Path, local: Zone) {
-  timeline = Store.open(dir).review().timeline
+  timeline = timeline_with_warning(Store.open(dir))
   io.with_stdout(print => print(report.clock_table(timeline, local)))
 }
 
 fn print_readings(dir: Path, in_dive: Stamp?, counting: Counting) {
   log = Store.open(dir)
-  timeline = log.review().timeline
+  timeline = timeline_with_warning(log)
   dive = if in_dive is some(stamp) { some(log.dive_at(stamp, counting)) } else { none }
   io.with_stdout(print => {
     print(report.readings_header)
@@ -259,8 +272,11 @@ fn describe_refusal(refusal: store.Refusal) -> Text {
   }
 }
 
+fn warn(message: Str) { Log.line("divelog: {system.unquoted_line(message)}") }
+
 fn complain(exit_code: u8, message: Str) -> u8 {
-  io.report(exit_code, "divelog: {system.unquoted_line(message)}")
+  warn(message)
+  exit_code
 }
 
 fn main() -> u8 {

@@ -303,7 +303,11 @@ test "a receiver that repeats one time for every tick doesn't stop the clock" wi
       .lines()[4]
       .ends_with("set aside: too little time for the 3 ticks between it and {first_fix}")
     expect ok("fix 1:100 2027-01-05T10:01:40Z") == "fix 62: in use\n"
-    expect ok("dives").lines()[1] == "1:50  0:00:00    4 m  timed     2027-01-05T10:00:49Z ±2s"
+    found = run_command("log dives")
+    expect found.exit_code == 0
+    expect found.stdout.lines()[1] == "1:50  0:00:00    4 m  timed     2027-01-05T10:00:49Z ±2s"
+    expect found.stderr
+      == "divelog: 58 fixes are set aside, so the times may be wrong. `fixes` tells why\n"
   })
 }
 
