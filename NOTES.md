@@ -11,7 +11,8 @@ None.
 4. A power-on with no fix is never given an exact time.
 5. If my fixes are right and the clock is within its tolerance, the true time is inside every range
    that I'm shown, and a search by date with `dives` never misses a dive that happened on that date,
-   unless my `--min-depth` drops it.
+   unless my `--min-depth` drops it. A sealed wild tick is the limit of this: it can put every later
+   dive on the wrong date.
 6. A crash or a power cut leaves all of a command's change or none of it, and a damaged file is
    reported and never read as data.
 7. Once a change has been reported as done, if one file of my store is lost, I'm told which, or my
@@ -21,7 +22,8 @@ None.
    order those came.
 9. Every dive is counted in exactly one row of `days`. If my fixes are right and the clock is within
    its tolerance, it truly started on one of that row's days. So my true count for any dates is at
-   least the total, and at most the total plus the "perhaps".
+   least the total, and at most the total plus the "perhaps". A sealed wild tick is the limit of
+   that too, though each dive is still in one row.
 10. Whatever the options, no fix adds, drops, splits or joins a dive.
 11. Dates only choose the dives, and never alter a surface interval.
 12. An interval with no shallow reading in it is never shown as a plain figure.

@@ -59,8 +59,8 @@ Dives with the same possible days share a row, which has their count, their time
 depth. IN is when its first dive started and OUT when its last ended, or `-` if that one isn't timed.
 
 A row is shown if any of its days was asked for. The total adds up those whose days all were, and
-"perhaps also" the others. So if the fixes are right and the clock kept within its tolerance, January
-had three dives or four.
+"perhaps also" the others. So if the fixes are right, the clock kept within its tolerance and no wild
+tick has been sealed, January had three dives or four.
 
 Two options say what counts as a dive, for `dives`, `days` and `readings --dive`. Both are 0 by default.
 - `--min-depth METERS` drops shallower dives, such as those that swell makes. It's from 0 to 11000,
@@ -186,7 +186,8 @@ Some rules hold only **if the logger is sound,** which means all of these:
 
 **Searches**
 - A search lists each dive whose ranges reach into the dates asked for, and no other. It lists each
-  once, with its own times, and doesn't reorder them.
+  once, with its own times, and doesn't reorder them. That only means that it misses no dive if the
+  logger is sound, so a sealed wild tick can hide one.
 
 **What counts as a dive**
 - Given dives in the logger's order, `--min-depth` drops just those that are shallower, and `--join`
@@ -201,7 +202,8 @@ Some rules hold only **if the logger is sound,** which means all of these:
   The dates don't alter a row's count. Rows are in order of their days, and none is empty.
 - The total counts just the dives whose possible days were all asked for, which with no dates is every
   dive. The "perhaps" counts the others that are shown. So if each dive truly started inside its range,
-  the true count is at least the total, and at most the two together.
+  the true count is at least the total, and at most the two together. A sealed wild tick can put a
+  dive outside its range.
 - The other figures, which are TIME, DEPTH, IN, OUT and the totals' times, are only tested.
 
 **Surface intervals**

@@ -60,7 +60,8 @@ fn Period.may_overlap(self, start: Placement, end: Placement) -> Bool {
 }
 
 pub fn dives_in(period: Period, dives: [Dive], timeline: Timeline) -> List<PlacedDive> {
-  // A dive that started before the period's end and ended after its start is never missed.
+  // A dive that started before the period's end and ended after its start is never missed, so long
+  // as its ranges hold its true times. A wrong fix or a sealed wild tick can keep them from that.
   claim every dive in dives {
     every start: Int, end: Int {
       if timeline.place(dive.first).allows(start)

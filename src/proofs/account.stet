@@ -2,7 +2,8 @@
 part of account
 
 // If each dive truly started on one of its possible days, the true count for any dates is at least
-// the total, and at most that plus the "perhaps".
+// the total, and at most that plus the "perhaps". A sealed wild tick can give a dive the wrong
+// days.
 pub proof fn totals_hold_the_true_count(
   asked: Days,
   dives: [Dive],

@@ -39,7 +39,8 @@ spec fn is_right(fix: Fix, rate: Rate, truth: fn(Stamp) -> Instant) -> Bool {
 }
 
 // If each fix in use is within a second of the truth, and the clock kept within its tolerance, then
-// a stamp's true time is inside its limits.
+// a stamp's true time is inside its limits. That takes every sealed tick to be one that the logger
+// reached, so it says nothing once a wild tick has been sealed.
 pub proof fn limits_hold_the_true_time(
   timeline: Timeline,
   stamp: Stamp,
