@@ -528,6 +528,23 @@ test "a lost newest file is reported, and its copy mends the store" with scenari
   })
 }
 
+test "a lost fix doesn't lock away the readings, and they can start a new store" with scenarios {
+  with_store(() => {
+    scenarios.remove_file("log/fixes/00000001")
+    expect run_command("log readings")
+      == failed(3, "the store is damaged: fixes/00000001 is missing")
+    rescued = run_command("log readings --raw")
+    expect rescued == CommandResult {
+      ..failed(3, "the store is damaged: fixes/00000001 is missing"),
+      stdout: "power_on,tick,depth_m\n1,0,0.000\n1,50,4.000\n1,100,0.000\n2,0,0.000\n2,50,6.000\n2,100,0.000\n",
+    }
+
+    expect run_command("new init").exit_code == 0
+    expect run_command("new seal", input: rescued.stdout).exit_code == 0
+    expect run_command("new readings --raw") == CommandResult { stdout: rescued.stdout }
+  })
+}
+
 test "a file from another store is reported if it doesn't fit this one" with scenarios {
   with_store(() => {
     // Its second segment overlaps this store's first, and it withdraws a fix that this store lacks.
