@@ -3,7 +3,7 @@
 import random { Rng }
 import time
 import tzdata
-import server/scenarios { run_command }
+import server/scenarios { CommandResult, run_command }
 import ./fixes { Fix }
 import ./helpers { at }
 import ./main
@@ -42,6 +42,10 @@ fn fix_line(fix: Fix) -> Text { "{fix.stamp.power_on},{fix.stamp.tick},{time_tex
 
 fn reading_line(sample: Sample) -> Text {
   "{sample.stamp.power_on},{sample.stamp.tick},{sample.depth}"
+}
+
+fn sealed_csv(world: World) -> Text {
+  world.sealed().map(sample => "{reading_line(sample)}\n").join("")
 }
 
 fn position(stamp: Stamp) -> (Int, Int) { (stamp.power_on, stamp.tick) }
@@ -107,6 +111,8 @@ fn seal(edit world: World, download: Download) {
 // Rule 1, and the order in rule 2.
 fn expect_readings_kept(world: World) {
   expect_readings_listed("", world.sealed())
+  expect run_command("log readings --raw")
+    == CommandResult { stdout: "power_on,tick,depth_m\n{sealed_csv(world)}" }
   expect_dives_listed("", world.dives())
 }
 
@@ -171,7 +177,7 @@ fn expect_fixes_judged(world: World) -> List<Fix> {
 // gets its readings in one download, so the way that they arrived leaves no trace either.
 fn expect_no_trace(world: World) {
   _ = ok("fresh init --ticks-per-second {world.ticks_per_second} --tolerance {world.tolerance}")
-  _ = ok("fresh seal", world.sealed().map(sample => "{reading_line(sample)}\n").join(""))
+  _ = ok("fresh seal", sealed_csv(world))
   kept = world.told.filter(told => not told.is_withdrawn)
   _ = ok("fresh add-fixes", kept.map(told => fix_line(told.fix)).join(""))
   for query in ["readings", "dives", "days", "clock"] {

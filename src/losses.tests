@@ -17,7 +17,7 @@ table Change | arguments: Str                 | input: Str {
 
 fn Change.run(self) -> CommandResult { run_command("log {@arguments}", input: @input) }
 
-fn succeed(arguments: Str, input: Str = "") {
+pub fn succeed(arguments: Str, input: Str = "") {
   expect run_command("log {arguments}", input: input).exit_code == 0
 }
 
@@ -40,7 +40,7 @@ fn with_store(origin: Origin, scene: fn()) {
 }
 
 // The contents of each file, by its name in the store.
-fn files() -> Map<Text, List<u8>> {
+pub fn files() -> Map<Text, List<u8>> {
   main_host().edit_disk(disk => {
     var found = Map<Text, List<u8>>()
     for path, contents in disk.files {
