@@ -1,7 +1,9 @@
 # Notes
 
 ## Open questions
-None.
+- What should `readings --raw` print if two files pass their checksums but give one reading different
+  depths? That takes a file from another store, and nothing says which it is, so the two halves of rule
+  13 clash. It prints neither, gives both depths and files on standard error, and exits with 3.
 
 ## Rules that must always hold
 1. A reading that I've stored is never changed or lost, whatever I do with fixes.
@@ -27,6 +29,8 @@ None.
 10. Whatever the options, no fix adds, drops, splits or joins a dive.
 11. Dates only choose the dives, and never alter a surface interval.
 12. An interval with no shallow reading in it is never shown as a plain figure.
+13. Whatever is lost or damaged, I can get back every reading that an intact file holds, and never a
+    wrong one.
 
 ## Other rules
 - A dive is a run of readings at 0.5 m or deeper. A shallower reading ends it, and so does a power
@@ -62,6 +66,10 @@ None.
   sets another, of up to 50%. A fix that needs more drift than that is set aside.
 - `init` refuses a store that has lost its `logger` file. If there's no copy, make another store with
   the same options, and copy that one's. A damaged receipt can just be deleted.
+- If only some of a file's segments fail their checksums, `readings --raw` prints the others. A file
+  that's the wrong size, or whose index is damaged, gives none.
+- `readings --raw` names a lost file if it's `logger`, or an intact receipt counts it, or a later one
+  of its folder is intact. If there's no store at all, it fails as `verify` does, with no header.
 - A change whose receipt can't be written exits with 3, though it's stored. Repeating it is safe.
 - A file from another store is only noticed if it clashes with this one's. Otherwise its readings,
   fixes or rate are taken as this logger's.

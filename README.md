@@ -108,6 +108,7 @@ Each is written `divelog STORE COMMAND`, where STORE is a folder. Without a FILE
 | `days`, with the same options but for `--surface` | Adds up the dives by the day that they started |
 | `clock [--zone NAME]` | Shows each power-on's start and drift |
 | `readings [--dive STAMP [--min-depth METERS] [--join SECONDS]]` | Prints readings and their times as CSV |
+| `readings --raw` | Prints the readings as `seal` takes them, even from a damaged store |
 | `verify` | Checks every checksum |
 
 It exits with 1 if it refuses the input, 2 for a wrong command line, and 3 if a file can't be read
@@ -138,6 +139,26 @@ exception: it changes no answer, so it isn't reported.
   receipts has none. Either is protected from the next change on, even one that adds nothing, such as
   sealing the same download again. Repeating `init` doesn't count.
 
+## Starting again
+If a file is lost or damaged and there's no copy, get the readings out, and seal them into a new store.
+```console
+$ rm log/fixes/00000001
+$ divelog log readings --raw > rescued.csv
+divelog: the store is damaged: fixes/00000001 is missing
+$ divelog new init --ticks-per-second 1
+$ divelog new seal rescued.csv
+sealed 12 readings, 0 already stored
+```
+`--raw` prints every reading that an intact file holds, once each and in order, and never one that
+fails its checksum. It names each lost or damaged file that it finds, and then exits with 3, as
+`verify` does. It changes nothing, and takes no other option.
+- Give the new store the old one's `--ticks-per-second` and `--tolerance`, and add your fixes again.
+- If a file of `segments/` was named, seal your old downloads too, to fill any holes.
+- If an older store has a wild tick that `seal` now refuses, cut out the line that it names.
+- If a file "conflicts with another file", one of the two is from another store, and its readings are
+  printed too. Move that one away, and run `--raw` again. Until then, a reading that they give different
+  depths is left out, and both depths are given on standard error.
+
 ## What's proved
 The proofs cover how answers are worked out. Reading your input, saving and loading it, finding the
 dives in the readings, and printing are only tested. So is where each day of a search starts and ends.
@@ -150,6 +171,7 @@ Some rules hold only **if the logger is sound,** which means all of these:
 
 **Files**
 - The program never changes, renames or removes a file of the store. It only saves under a free name.
+- `readings --raw` doesn't even do that. What it prints is only tested.
 
 **Filling a hole**
 - Given a segment whose readings are in order, a download clashes with it just when it gives one of
@@ -238,6 +260,8 @@ And a plain figure only shows that you were at the surface at some point in it.
   at once act as if one ran after the other. These run on a simulated machine.
 - That damage is reported, and that after each kind of change, losing any one file is reported or
   changes no answer (src/losses.tests). That includes a store that the first version wrote.
+- That with any files lost, damaged or unreadable at once, `readings --raw` gives every reading of the
+  intact ones and no wrong one, and names the files (src/salvage.tests).
 
 ## What's checked as it runs
 - Checksums, on every read, and that no file is missing from the numbers or from the newest

@@ -15,6 +15,7 @@ import ./odometer
 import ./rates { Rate, TicksPerSecond, Tolerance }
 import ./readings { ChangedDepth, Reading, WildTick, max_days }
 import ./report { Outcome }
+import ./salvage { Fault, Salvage }
 import ./sealed
 import ./search { Period }
 import ./stamps { Stamp }
@@ -86,9 +87,11 @@ data Export {
   dive: Stamp?,          // only the dive that has this POWER_ON:TICK
   min_depth: MinDepth?,  // drop each dive that's shallower than this
   join: JoinSeconds?,    // then join those that are at most this far apart
+  raw: Bool,             // print no times, and all that's intact even if the store is damaged
 }
-  where dive is not none or (min_depth is none and join is none),
-    "--min-depth and --join need --dive"
+  where not raw or (dive is none and min_depth is none and join is none),
+    "--raw can't be used with another option",
+    dive is not none or (min_depth is none and join is none), "--min-depth and --join need --dive"
 
 fn Search.counting(self) -> Counting { Counting { min_depth: @min_depth, join: @join } }
 
@@ -135,6 +138,7 @@ fn run(dir: Path, command: Command) {
     :dives(wanted, columns) => print_dives(dir, wanted, columns)
     :days(wanted) => print_days(dir, wanted)
     :clock(display) => print_clock(dir, load_zone(display.zone))
+    :readings(export) if export.raw => print_raw_readings(dir)
     :readings(export) => print_readings(dir, export.dive, export.counting())
     :verify => verify(dir)
   }
@@ -252,6 +256,21 @@ fn print_readings(dir: Path, in_dive: Stamp?, counting: Counting) {
   })
 }
 
+// All that `readings --raw` found wrong with the store.
+data FaultsFound { faults: List<Fault> }
+
+fn print_raw_readings(dir: Path) {
+  claim never uses files except [files.read, io.Folder.lock]
+
+  var remains = Salvage.open(dir)
+  io.with_stdout(print => {
+    print(report.raw_header)
+    remains.each_reading(reading => print(report.raw_row(reading)))
+  })
+
+  if not remains.faults.is_empty() { fail FaultsFound { faults: remains.faults.keys() } }
+}
+
 // Opening the store checks everything but the older receipts and the segments' blocks.
 fn verify(dir: Path) {
   log = Store.open(dir)
@@ -269,6 +288,17 @@ fn describe_refusal(refusal: store.Refusal) -> Text {
     :not_a_store => "there's no store in that folder. Make one with init"
     :already_made(rate) => "that store was already made, with --ticks-per-second {rate.ticks_per_second} --tolerance {rate.tolerance}"
     :no_dive(stamp) => "there's no dive at {stamp}"
+  }
+}
+
+fn describe_fault(fault: Fault) -> Text {
+  match fault {
+    :damaged(damage) => "the store is damaged: {damage.file} {damage.problem.message}"
+    :unreadable(e) => "{e}"
+    :disputed(versions) => {
+      depths = versions.map(held => "{held.file()} has {held.reading.depth} m")
+      "the reading at {versions[0].reading.stamp} is left out, since {depths.join(" and ")}"
+    }
   }
 }
 
@@ -296,9 +326,12 @@ fn main() -> u8 {
       journal.NoSuchFix(missing) => complain(exit_refused, "there's no fix {missing.number}")
       odometer.TooManyTicks(_) =>
         complain(exit_refused, "the power-ons add up to more than 10^15 ticks")
-      sealed.Damaged(damage) =>
-        complain(exit_files_failed, "the store is damaged: {damage.file} {damage.problem.message}")
+      sealed.Damaged(damage) => complain(exit_files_failed, describe_fault(:damaged(damage)))
       io.Error(e) => complain(exit_files_failed, "{e}")
+      FaultsFound(found) => {
+        for fault in found.faults { warn(describe_fault(fault)) }
+        exit_files_failed
+      }
     }
   }
 

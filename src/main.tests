@@ -597,6 +597,17 @@ test "verify still checks a segment that has been replaced" with scenarios {
   })
 }
 
+test "a change at the same time is never taken for damage by --raw" with scenarios {
+  with_store(() => {
+    write_downloads()
+    check_concurrent(
+      each(Change.fill_hole, Change.withdraw).arguments,
+      "log readings --raw",
+      reads: state,
+    )
+  })
+}
+
 test "two commands that fill one segment at once both keep their readings" with scenarios {
   with_store(() => {
     check_concurrent(

@@ -32,10 +32,10 @@ pub fn check_all(folder: io.Folder) {
   for number in numbers(folder) { _ = read(folder, number) }
 }
 
-fn numbers(folder: io.Folder) -> List<Size> {
+pub fn numbers(folder: io.Folder) -> List<Size> {
   if folder.exists(series) { sealed.numbers_in(folder, series) } else { [] }
 }
 
-fn read(folder: io.Folder, number: Size) -> Receipt {
+pub fn read(folder: io.Folder, number: Size) -> Receipt {
   sealed.read_head<Receipt>(folder, sealed.name_in(series, number)).value
 }

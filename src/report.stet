@@ -182,4 +182,10 @@ pub fn reading_row(reading: Reading, placed: Placement) -> Text {
   "{reading.stamp.power_on},{reading.stamp.tick},{reading.depth},{placed.status()},{times}\n"
 }
 
+pub const raw_header = "power_on,tick,depth_m\n"
+
+pub fn raw_row(reading: Reading) -> Text {
+  "{reading.stamp.power_on},{reading.stamp.tick},{reading.depth}\n"
+}
+
 fn time_cell(ms: Int?) -> Text { ms.map(known => time_text.utc(known)) else "" }

@@ -3,12 +3,16 @@ import random { Rng }
 import server/scenarios { CommandResult, main_host, run_command }
 import ./losses { files, succeed }
 import ./main
+import ./old_stores
+import ./segments
 import ./world { pick }
 
-// A power-on and a tick. Each has its own depth, so a reading that strays shows.
+// A power-on and a tick. Its depth is made from those, so a reading that strays shows.
 type Point = (Int, Int)
 
-fn line_of(point: Point) -> Text { "{point.0},{point.1},{point.0}.{point.1.zero_pad(3)}\n" }
+fn line_of(point: Point) -> Text {
+  "{point.0},{point.1},{point.0}.{(point.1 % 1000).zero_pad(3)}\n"
+}
 
 fn csv(points: [Point]) -> Text { "power_on,tick,depth_m\n{points.map(line_of).join("")}" }
 
@@ -105,4 +109,116 @@ fn leaves_a_trace(name: Str, names: [Text], harms: Map<Text, Harm>) -> Bool {
   name == "logger"
     or not harms.has(newest_receipt)
     or names.any(other => other.starts_with(series) and other > name and not harms.has(other))
+}
+
+fn with_downloads(downloads: [Str], scene: fn()) {
+  scenarios.run(main.main, autostart: false, () => {
+    succeed("init")
+    for download in downloads { succeed("seal", download) }
+    scene()
+  })
+}
+
+fn expect_salvaged(points: [Point], messages: [Str]) {
+  stderr = messages.map(message => "divelog: {message}\n").join("")
+  expect run_command("log readings --raw")
+    == CommandResult { exit_code: 3, stdout: csv(points), stderr }
+}
+
+test "a long power-on comes back once, without the old segments or without their replacements"
+    with scenarios {
+  points = List.filled_by(2 * segments.max_readings, tick => (1, tick))
+  with_hole = points[..5] + points[7..]
+  with_downloads([csv(with_hole), csv(points)], () => {
+    expect run_command("log readings --raw") == CommandResult { stdout: csv(points) }
+
+    // Filling the hole only copied the first of the two old segments.
+    (name, left) = each(
+      ("segments/00000001", copy points[..segments.max_readings + 2]),
+      ("segments/00000002", with_hole),
+    )
+    scenarios.remove_file("log/{name}")
+    expect_salvaged(left, ["the store is damaged: {name} is missing"])
+  })
+}
+
+test "a damaged block only loses its own readings" with scenarios {
+  with_downloads([csv([(1, 0), (3, 0)]), csv([(4, 0)])], () => {
+    var contents = scenarios.read_file_bytes("log/segments/00000001") else panic("the store has it")
+    contents[contents.size - 1] ^= 1
+    scenarios.write_file("log/segments/00000001", contents)
+    expect_salvaged(
+      [(1, 0), (4, 0)],
+      ["the store is damaged: segments/00000001 fails its checksum"],
+    )
+  })
+}
+
+test "a lost folder or a stray file doesn't stop it" with scenarios {
+  with_downloads([csv([(1, 0)])], () => {
+    main_host().edit_disk(disk => { _ = disk.folders.swap_remove("log/fixes") })
+    expect_salvaged([(1, 0)], ["the store is damaged: fixes is missing"])
+
+    scenarios.write_file("log/fixes/20270107000000", "")
+    expect_salvaged(
+      [(1, 0)],
+      [
+        "the store is damaged: fixes/00000001 is missing",
+        "the store is damaged: fixes/20270107000000 is the wrong size",
+      ],
+    )
+  })
+}
+
+test "a reading that another store's file disputes is told, and not printed as right"
+    with scenarios {
+  with_downloads([csv([(1, 0), (1, 2), (1, 5)])], () => {
+    for (command, input) in [("init", ""), ("seal", "0,0,0\n"), ("seal", "1,2,7\n")] {
+      expect run_command("other {command}", input: input).exit_code == 0
+    }
+
+    name = "segments/00000002"
+    scenarios.write_file(
+      "log/{name}",
+      scenarios.read_file_bytes("other/{name}") else panic("it was saved"),
+    )
+    expect_salvaged(
+      [(1, 0), (1, 5)],
+      [
+        "the store is damaged: {name} conflicts with another file",
+        "the reading at 1:2 is left out, since segments/00000001 has 1.002 m and {name} has 7.000 m",
+      ],
+    )
+
+    scenarios.remove_file("log/{name}")
+    expect run_command("log readings --raw")
+      == CommandResult { stdout: csv([(1, 0), (1, 2), (1, 5)]) }
+  })
+}
+
+test "a store that the first version wrote gives all its readings, even a wild one" with scenarios {
+  scenarios.run(main.main, autostart: false, () => {
+    old_stores.write_two_downloads()
+    scenarios.remove_file("log/segments/00000001")
+    expect run_command("log readings --raw") == CommandResult {
+      exit_code: 3,
+      stdout: "power_on,tick,depth_m\n2,0,0.000\n2,10,7.000\n2,4294967295,0.000\n",
+      stderr: "divelog: the store is damaged: segments/00000001 is missing\n",
+    }
+  })
+}
+
+test "--raw takes no other option, and needs a store" with scenarios {
+  with_downloads([csv([(1, 0)])], () => {
+    for option in ["--dive 1:0", "--min-depth 0", "--join 0", "--dive 1:0 --join 5"] {
+      expect run_command("log readings --raw {option}") == CommandResult {
+        exit_code: 2,
+        stderr: "divelog: --raw can't be used with another option (see --help)\n",
+      }
+    }
+
+    for dir in [".", "nowhere"] {
+      expect run_command("{dir} readings --raw") == run_command("{dir} verify")
+    }
+  })
 }

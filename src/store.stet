@@ -20,9 +20,9 @@ import ./sealed
 import ./segments { Segment }
 import ./stamps { Stamp }
 
-const logger_file = "logger"
-const segment_series = "segments"
-const fix_series = "fixes"
+pub const logger_file = "logger"
+pub const segment_series = "segments"
+pub const fix_series = "fixes"
 
 pub type Refusal = not_a_store | already_made(Rate) | no_dive(Stamp)
 
@@ -133,11 +133,7 @@ fn Store.load_segments(edit self) {
     name = sealed.name_in(segment_series, file_number)
     head = sealed.read_head<SegmentIndex>(@folder, name)
     for id in head.value.replaces { replacing_files[id] = name }
-    var block_at = head.body_at
-    for segment in head.value.segments {
-      @segments.push(Stored { segment, file_number, block_at })
-      block_at += segment.size
-    }
+    @segments.append(segments_of(head, file_number))
   }
 
   @segment_files = last_number
@@ -148,6 +144,22 @@ fn Store.load_segments(edit self) {
       fail sealed.damaged(@segments[index].file(), :conflict)
     }
   }
+}
+
+// All the segments of one file, even those that have been replaced.
+pub fn segments_in(folder: io.Folder, file_number: Size) -> List<Stored> {
+  name = sealed.name_in(segment_series, file_number)
+  segments_of(sealed.read_head<SegmentIndex>(folder, name), file_number)
+}
+
+fn segments_of(head: sealed.Head<SegmentIndex>, file_number: Size) -> List<Stored> {
+  var found = List<Stored>(), block_at = head.body_at
+  for segment in head.value.segments {
+    found.push(Stored { segment, file_number, block_at })
+    block_at += segment.size
+  }
+
+  found
 }
 
 // Takes the segments that have been replaced out of use. Each has to be in the store.
@@ -187,7 +199,7 @@ pub fn Store.record(edit self, entry: Entry) {
   @load_journal()
 }
 
-fn Stored.file(self) -> Text { sealed.name_in(segment_series, @file_number) }
+pub fn Stored.file(self) -> Text { sealed.name_in(segment_series, @file_number) }
 
 fn Stored.id(self) -> SegmentId {
   SegmentId { file_number: @file_number, first: @segment.first, checksum: @segment.checksum }
@@ -225,7 +237,7 @@ pub fn Store.readings_in(self, stored: Stored) -> List<Reading> {
   stored.read_from(sealed.open(@folder, stored.file()))
 }
 
-fn Stored.read_from(self, file: io.File) -> List<Reading> {
+pub fn Stored.read_from(self, file: io.File) -> List<Reading> {
   block = file.read_exact(@block_at, @segment.size) else fail sealed.damaged(@file(), :wrong_size)
   @segment.unpack(block) else fail sealed.damaged(@file(), :checksum)
 }

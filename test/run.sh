@@ -64,8 +64,17 @@ for query in dives days clock verify; do
   expect_equal "$("$PROGRAM" holes $query | cksum)" "$("$PROGRAM" log $query | cksum)"
 done
 
+# With a fix and the first download lost, the readings still come back, and start a new store.
+rm holes/fixes/00000001 holes/segments/00000001
+code=0
+"$PROGRAM" holes readings --raw > rescued.csv 2> faults || code=$?
+expect_equal "$code $(grep -c '00000001 is missing' faults)" "3 2"
+tail -n +2 rescued.csv | cmp - readings.csv
+"$PROGRAM" new init
+expect_equal "$("$PROGRAM" new seal rescued.csv)" "sealed 5,000,000 readings, 0 already stored"
+
 # A full disk under the output is a file that can't be written, whichever command it is.
-for command in verify fixes dives days clock readings "withdraw 1"; do
+for command in verify fixes dives days clock readings "readings --raw" "withdraw 1"; do
   code=0
   "$PROGRAM" log $command > /dev/full 2> /dev/null || code=$?
   expect_equal "$command $code" "$command 3"
