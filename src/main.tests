@@ -1009,3 +1009,40 @@ test "a search that finds nothing still says that a fix is set aside" with scena
     expect dives_found("--on 2027-01-04") != ""
   })
 }
+
+table ValueOption | command: Str           | name: Str            | value: Str   | other: Str {
+  ticks           | "init"                 | "--ticks-per-second" | "1"          | "4"
+  tolerance       | "init"                 | "--tolerance"        | "50"         | "60"
+  on              | "dives"                | "--on"               | "2027-01-31" | "2027-03-01"
+  from            | "dives"                | "--from"             | "2027-01-31" | "2027-03-01"
+  to              | "dives"                | "--to"               | "2027-01-31" | "2027-03-01"
+  zone            | "dives"                | "--zone"             | "UTC"        | "Australia/Hobart"
+  min_depth       | "dives"                | "--min-depth"        | "0"          | "2"
+  join            | "dives"                | "--join"             | "0"          | "60"
+  days_on         | "days"                 | "--on"               | "2027-01-31" | "2027-03-01"
+  clock_zone      | "clock"                | "--zone"             | "UTC"        | "Australia/Hobart"
+  dive            | "readings"             | "--dive"             | "1:50"       | "2:50"
+  dive_min_depth  | "readings --dive 1:50" | "--min-depth"        | "0"          | "2"
+  dive_join       | "readings --dive 1:50" | "--join"             | "0"          | "60"
+}
+
+test "an option that's given two values is refused, even if they're equal" with scenarios {
+  with_tool(() => {
+    for option in ValueOption.all {
+      for second in [" {option.other}", " {option.value}", "={option.other}"] {
+        expect run_command(
+          "log {option.command} {option.name} {option.value} {option.name}{second}"
+        ) == failed(2, "{option.name} was given twice (see --help)")
+      }
+    }
+
+    expect run_command("log verify") == failed(3, "\"log\": no such file or folder")
+  })
+}
+
+test "an option that takes no value can be repeated" with scenarios {
+  with_store(() => {
+    expect ok("dives --surface --surface") == ok("dives --surface")
+    expect ok("readings --raw --raw") == ok("readings --raw")
+  })
+}
