@@ -112,7 +112,8 @@ Each is written `divelog STORE COMMAND`, where STORE is a folder. Without a FILE
 | `verify` | Checks every checksum |
 
 It exits with 1 if it refuses the input, 2 for a wrong command line, and 3 if a file can't be read
-or written or is damaged. A fix that's set aside is still stored, so that exits with 0.
+or written or is damaged. A fix that's set aside is still stored, so that exits with 0. An option
+that takes a value can only be given once.
 
 A download is refused whole if it gives a sealed reading another depth, or if a new reading is more
 than 3,650 days into its power-on, which at one tick a second is past tick 315360000. That catches a

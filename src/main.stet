@@ -310,7 +310,7 @@ fn complain(exit_code: u8, message: Str) -> u8 {
 }
 
 fn main() -> u8 {
-  options = cli.read<Options>("divelog") catch e { return cli.report(e) }
+  options = cli.read<Options>("divelog", reject_repeats: true) catch e { return cli.report(e) }
   run(options.store.path(), options.command) catch failure {
     return match failure {
       store.Refusal(refusal) => complain(exit_refused, describe_refusal(refusal))
