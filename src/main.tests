@@ -25,6 +25,16 @@ test "init can be repeated, but can't change a store" with scenarios {
   })
 }
 
+test "a repeated init goes by the tolerance that's now in force" with scenarios {
+  with_tool(() => {
+    _ = ok("init")
+    _ = ok("tolerance 50")
+    expect ok("init --tolerance 50") == ""
+    expect run_command("log init")
+      == failed(1, "that store was already made, with --ticks-per-second 1 --tolerance 50")
+  })
+}
+
 test "of two different inits at once, one wins" with scenarios {
   with_tool(() => check_concurrent("log init", "log init --tolerance 50"))
 }
