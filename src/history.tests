@@ -6,6 +6,7 @@ import tzdata
 import server/scenarios { CommandResult, run_command }
 import ./fixes { Fix }
 import ./helpers { at }
+import ./losses
 import ./main
 import ./stamps { Stamp }
 import ./world { Download, Habit, Sample, Told, World, ns_per_ms, pick }
@@ -50,6 +51,8 @@ fn sealed_csv(world: World) -> Text {
 
 fn position(stamp: Stamp) -> (Int, Int) { (stamp.power_on, stamp.tick) }
 
+const tolerances = [0, 100, 10_000, 500_000]
+
 fn run_any_command(edit world: World, edit rng: Rng) {
   match rng.below(12) {
     0..=4 => seal(edit world, world.draw_download(edit rng))
@@ -66,7 +69,7 @@ fn run_any_command(edit world: World, edit rng: Rng) {
     }
     8 | 9 => set_withdrawn(edit world, rng.below(world.told.size + 2), true)
     10 => set_withdrawn(edit world, rng.below(world.told.size + 2), false)
-    else => set_tolerance(edit world, pick(edit rng, [0, 100, 10_000, 500_000]))
+    else => set_tolerance(edit world, pick(edit rng, tolerances))
   }
 }
 
@@ -454,6 +457,29 @@ fn expect_surface_intervals(world: World, query: Query) {
   expect rows(query.run("dives --surface")) == expected
 }
 
+// Each command that tells of the rate goes by the one in force, and `init` accepts only that.
+fn expect_rate_in_force(world: World) {
+  ticks = world.ticks_per_second.with_noun("tick", "ticks")
+  expect ok("log clock").lines()[0] == "{ticks} a second, give or take {world.tolerance} ppm"
+
+  in_force = "--ticks-per-second {world.ticks_per_second} --tolerance {world.tolerance}"
+  refused = CommandResult {
+    exit_code: 1,
+    stderr: "divelog: that store was already made, with {in_force}\n",
+  }
+
+  before = losses.files()
+  for ticks_per_second in [1, world.ticks_per_second] {
+    for tolerance in tolerances {
+      options = "--ticks-per-second {ticks_per_second} --tolerance {tolerance}"
+      expect run_command("log init {options}")
+        == if options == in_force { CommandResult {} } else { refused }
+    }
+  }
+
+  expect losses.files() == before
+}
+
 // Returns whether rule 5 applied.
 fn expect_rules_kept(world: World, zone_name: Str) -> Bool {
   expect_readings_kept(world)
@@ -509,6 +535,7 @@ test "any history of commands keeps the rules" (seed: u64) with scenarios {
   scenarios.run(main.main, autostart: false, () => {
     _ = ok("log init --ticks-per-second {world.ticks_per_second}")
     for _ in 0..rng.below(32) { run_any_command(edit world, edit rng) }
+    expect_rate_in_force(world)
     _ = expect_rules_kept(world, zone_name)
     expect_no_trace(world)
 

@@ -78,6 +78,23 @@ fn expect_every_loss_told_or_harmless() {
   expect answers() == before
 }
 
+test "whichever file is lost, init tells of it or goes by the tolerance in force" with scenarios {
+  with_store(each(Origin.all), () => {
+    succeed("tolerance 50")
+    for name, contents in files() {
+      scenarios.remove_file("log/{name}")
+      result = run_command("log init --tolerance 50")
+      expect result == CommandResult {}
+        or result == CommandResult {
+          exit_code: 3,
+          stderr: "divelog: the store is damaged: {name} is missing\n",
+        }
+
+      scenarios.write_file("log/{name}", contents)
+    }
+  })
+}
+
 test "after init, a lost file is reported or changes no answer" with scenarios {
   scenarios.run(main.main, autostart: false, () => {
     succeed("init --ticks-per-second 4")
