@@ -66,6 +66,8 @@
   sets another, of up to 50%. A fix that needs more drift than that is set aside.
 - `init` refuses a store that has lost its `logger` file. If there's no copy, make another store with
   the same options, and copy that one's. A damaged receipt can just be deleted.
+- A repeated `init` exits with 3 if anything in `fixes/` is lost or damaged, or the newest receipt is
+  damaged, since it then can't tell which tolerance is in force. It doesn't read `segments/`.
 - If only some of a file's segments fail their checksums, `readings --raw` prints the others. A file
   that's the wrong size, or whose index is damaged, gives none.
 - `readings --raw` names a lost file if it's `logger`, or an intact receipt counts it, or a later one

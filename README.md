@@ -97,7 +97,7 @@ Each is written `divelog STORE COMMAND`, where STORE is a folder. Without a FILE
 
 | Command | What it does |
 |-|-|
-| `init [--ticks-per-second N] [--tolerance PPM]` | Makes a store. The defaults are 1 tick a second, and a drift of up to 10000 parts per million |
+| `init [--ticks-per-second N] [--tolerance PPM]` | Makes a store. The defaults are 1 tick a second, and a drift of up to 10000 parts per million. Repeating it changes nothing, and is refused unless it gives the values now in force |
 | `seal [FILE]` | Stores lines of `power_on,tick,depth_m`, which have to be in order. It skips readings that it already has, and seals new ones wherever they fall |
 | `fix STAMP TIME` | Adds a fix. The time needs a `Z` or an offset |
 | `add-fixes [FILE]` | Adds lines of `power_on,tick,time` |

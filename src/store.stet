@@ -52,8 +52,8 @@ pub fn create(dir: Path, rate: Rate) {
   folder = io.Folder.open_or_create(dir)
   _lock = folder.lock()
   if has_store(folder) {
-    saved = sealed.read_head<Rate>(folder, logger_file).value
-    if saved != rate { fail Refusal.already_made(saved) }
+    in_force = rate_in_force(folder)
+    if in_force != rate { fail Refusal.already_made(in_force) }
     folder.sync()
   } else {
     folder.make_folders(segment_series)
@@ -62,6 +62,17 @@ pub fn create(dir: Path, rate: Rate) {
   }
 
   Receipt { segment_files: 0, fix_files: 0 }.save_if_missing(folder)
+}
+
+// The logger file only has the first tolerance. Any entry of the journal may have set another.
+fn rate_in_force(folder: io.Folder) -> Rate {
+  var journal = Journal(sealed.read_head<Rate>(folder, logger_file).value)
+  fix_files = replay(folder, edit journal, 0)
+  if receipts.newest(folder) is some(receipt) {
+    check_none_lost(fix_series, fix_files, receipt.fix_files)
+  }
+
+  journal.rate
 }
 
 // A store that has lost its logger file is damaged. Making it again could give it another rate.
@@ -177,13 +188,18 @@ fn Store.retire(edit self, take replacing_files: Map<SegmentId, Text>) {
   if replacing_files.values().first() is some(name) { fail sealed.damaged(name, :conflict) }
 }
 
-fn Store.load_journal(edit self) {
-  for file_number in @fix_files + 1..=sealed.last_number(@folder, fix_series) {
+fn Store.load_journal(edit self) { @fix_files = replay(@folder, edit @journal, @fix_files) }
+
+// Applies the entries after the first `applied`, and returns how many there are in all.
+fn replay(folder: io.Folder, edit journal: Journal, applied: Size) -> Size {
+  last_number = sealed.last_number(folder, fix_series)
+  for file_number in applied + 1..=last_number {
     name = sealed.name_in(fix_series, file_number)
-    entry = sealed.read_head<Entry>(@folder, name).value
-    @journal.apply(entry) catch _ { fail sealed.damaged(name, :conflict) }
-    @fix_files = file_number
+    entry = sealed.read_head<Entry>(folder, name).value
+    journal.apply(entry) catch _ { fail sealed.damaged(name, :conflict) }
   }
+
+  last_number
 }
 
 pub fn Store.review(self) -> Review {
