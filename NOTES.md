@@ -1,10 +1,5 @@
 # Notes
 
-## Open questions
-- What should `readings --raw` print if two files pass their checksums but give one reading different
-  depths? That takes a file from another store, and nothing says which it is, so the two halves of rule
-  13 clash. It prints neither, gives both depths and files on standard error, and exits with 3.
-
 ## Rules that must always hold
 1. A reading that I've stored is never changed or lost, whatever I do with fixes.
 2. My readings and dives stay in the logger's order, and their times never run backward.
@@ -30,7 +25,8 @@
 11. Dates only choose the dives, and never alter a surface interval.
 12. An interval with no shallow reading in it is never shown as a plain figure.
 13. Whatever is lost or damaged, I can get back every reading that an intact file holds, and never a
-    wrong one.
+    wrong one. If intact files give one reading different depths, nothing says which is right, so
+    `readings --raw` prints neither, reports both, and exits with 3.
 
 ## Other rules
 - A dive is a run of readings at 0.5 m or deeper. A shallower reading ends it, and so does a power
