@@ -1,15 +1,12 @@
 import tzdata
-
-fn load(name: Str) -> Zone { tzdata.load(name) else panic("there's such a zone") }
-
-fn ms(text: Str) -> Int { (time.parse(text) else panic("that isn't a time")).ms() }
+import ./helpers { ms, zone_named }
 
 fn days(first: Str, last: Str) -> Days {
   Days.of_dates(time.Date.parse(first), time.Date.parse(last))
 }
 
 test "a range's days go by its limits, to the millisecond" {
-  (hobart, midnight) = (load("Australia/Hobart"), ms("2027-01-05T00:00:00+11:00"))
+  (hobart, midnight) = (zone_named("Australia/Hobart"), ms("2027-01-05T00:00:00+11:00"))
   expect Days.possible(:bounded(midnight - 9000, midnight - 1), hobart)
     == days("2027-01-04", "2027-01-04")
   expect Days.possible(:timed(midnight - 2000, midnight - 4000, midnight), hobart)
@@ -21,7 +18,7 @@ test "a range's days go by its limits, to the millisecond" {
 
 test "a range has both days if the clocks go back across midnight in it" {
   // At a minute past midnight, the clocks there went back to 23:01.
-  local = load("America/St_Johns")
+  local = zone_named("America/St_Johns")
   (from, to) = (ms("2010-11-07T00:00:30-02:30"), ms("2010-11-06T23:30:00-03:30"))
   expect Days.possible(:bounded(from, to), local) == days("2010-11-06", "2010-11-07")
   expect Days.possible(:unplaced(from, none), local) == days("2010-11-06", "")
@@ -54,7 +51,7 @@ fn times_around(change: Moment, local: Zone) -> List<Moment> {
 test "a range has just the days of the times in it, around every change of the clocks in every zone" {
   set_time_limit(120s)
   for name in tzdata.names() {
-    local = load(name)
+    local = zone_named(name)
     var change = Moment.from_ms(ms("1800-01-01T00:00:00Z"))
     while local.next_change(change) is some(next) and time.date(next).year < 2040 {
       change = next

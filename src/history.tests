@@ -2,10 +2,9 @@
 // against the rules in NOTES.md.
 import random { Rng }
 import time
-import tzdata
 import server/scenarios { CommandResult, run_command }
 import ./fixes { Fix }
-import ./helpers { at }
+import ./helpers { at, ms, zone_named }
 import ./losses
 import ./main
 import ./stamps { Stamp }
@@ -34,8 +33,6 @@ fn rows(table: Str, headings: Int = 1) -> List<List<Text>> {
     line.split_text("  ").filter(cell => not cell.is_blank()).map(cell => "{cell.trim()}")
   })
 }
-
-fn ms(text: Str) -> Int { (time.parse(text) else panic("that isn't a time")).ms() }
 
 fn time_text(fix: Fix) -> Text { time.format_ms(Moment.from_ms(fix.time)) }
 
@@ -279,7 +276,7 @@ fn expect_truth_in_range(shown: Printed, world: World) {
 
 // Rule 5, for searches. A dive is found on the day of each of its readings.
 fn expect_no_dive_missed(world: World, zone_name: Str) {
-  local = tzdata.load(zone_name) else panic("there's such a zone")
+  local = zone_named(zone_name)
   var dives_on = Map<time.Date, List<Stamp>>()
   for dive in world.dives() {
     for sample in dive {
@@ -352,7 +349,7 @@ fn Query.run(self, command: Str) -> Text {
 }
 
 fn Query.format(self, pattern: Str, time_ms: Int?) -> Text? {
-  local = tzdata.load(@zone_name) else panic("there's such a zone")
+  local = zone_named(@zone_name)
   local.format(pattern, Moment.from_ms(try time_ms))
 }
 

@@ -1,11 +1,10 @@
 import tzdata
+import ./helpers { ms, zone_named }
 
 fn days_in(name: Str, first: Str, last: Str) -> Period {
-  local = tzdata.load(name) else panic("there's such a zone")
+  local = zone_named(name)
   Period.of_days(time.Date.parse(first), time.Date.parse(last), local)
 }
-
-fn ms(text: Str) -> Int { (time.parse(text) else panic("that isn't a time")).ms() }
 
 test "a day includes an hour that's repeated after midnight has struck" {
   // At a minute past midnight, the clocks there went back to 23:01.
@@ -25,7 +24,7 @@ fn expect_inside_its_day(moment: Moment, local: Zone) {
 test "a moment is inside its own day, around every change of the clocks in every zone" {
   set_time_limit(120s)
   for name in tzdata.names() {
-    local = tzdata.load(name) else panic("it's listed")
+    local = zone_named(name)
     var change = Moment.from_ms(ms("1800-01-01T00:00:00Z"))
     while local.next_change(change) is some(next) and time.date(next).year < 2040 {
       change = next
