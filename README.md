@@ -244,8 +244,8 @@ And a plain figure only shows that you were at the surface at some point in it.
 
 ## What's only tested
 - The whole program, on drawn histories of downloads, fixes, withdrawals, restores and tolerances
-  from a made-up logger whose true times are known (src/history.tests). What it prints has to keep
-  rules 1 to 5 and 9 to 12 of NOTES.md, and to agree with a plain model (src/world.tests).
+  from a made-up logger whose true times are known (src/end_to_end/history.tests). What it prints has to keep
+  rules 1 to 5 and 9 to 12 of NOTES.md, and to agree with a plain model (src/end_to_end/world.tests).
 - That readings come back as they went in, and in order, and which downloads are refused, including
   for a wild tick.
 - That the same readings give the same answers, however they're split into downloads and ordered.
@@ -260,9 +260,9 @@ And a plain figure only shows that you were at the surface at some point in it.
 - That a kill, a power cut or a failing disk leaves all of a change or none, and that two commands
   at once act as if one ran after the other. These run on a simulated machine.
 - That damage is reported, and that after each kind of change, losing any one file is reported or
-  changes no answer (src/losses.tests). That includes a store that the first version wrote.
+  changes no answer (src/end_to_end/damage/losses.tests). That includes a store that the first version wrote.
 - That with any files lost, damaged or unreadable at once, `readings --raw` gives every reading of the
-  intact ones and no wrong one, and names the files (src/salvage.tests).
+  intact ones and no wrong one, and names the files (src/end_to_end/damage/salvage.tests).
 
 ## What's checked as it runs
 - Checksums, on every read, and that no file is missing from the numbers or from the newest

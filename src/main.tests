@@ -1,6 +1,6 @@
 // These tests run the real main on a simulated machine.
 import server/scenarios { CommandResult, check_all_or_nothing, check_concurrent, run_command }
-import ./old_stores
+import ./end_to_end/helpers/old_stores
 import ./segments
 
 fn with_tool(scene: fn()) { scenarios.run(main, autostart: false, scene) }

@@ -3,11 +3,11 @@
 import random { Rng }
 import time
 import server/scenarios { CommandResult, run_command }
-import ./fixes { Fix }
-import ./helpers { at, ms, zone_named }
-import ./losses
-import ./main
-import ./stamps { Stamp }
+import /src/fixes { Fix }
+import /src/helpers { at, ms, zone_named }
+import ./damage/losses
+import /src/main
+import /src/stamps { Stamp }
 import ./world { Download, Habit, Sample, Told, World, ns_per_ms, pick }
 
 fn ok(arguments: Str, input: Str = "") -> Text {

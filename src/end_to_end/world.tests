@@ -1,9 +1,9 @@
 // A made-up logger whose true times are known, and a plain model of what its store should hold. It
 // follows NOTES.md, and uses none of the program's own logic.
 import random { Rng }
-import ./fixes { Fix }
-import ./readings { Depth }
-import ./stamps { Stamp }
+import /src/fixes { Fix }
+import /src/readings { Depth }
+import /src/stamps { Stamp }
 
 pub const ns_per_ms = 1_000_000
 const ns_per_second = 1000 * ns_per_ms

@@ -1,8 +1,8 @@
 // Loses each file of a store in turn, after each kind of change. It finds the files by looking, and
 // knows nothing of what they're for.
 import server/scenarios { CommandResult, main_host, run_command }
-import ./main
-import ./old_stores
+import /src/main
+import ../helpers/old_stores
 
 table Change | arguments: Str                 | input: Str {
   seal       | "seal"                         | "3,0,0\n3,10,5\n"

@@ -2,10 +2,10 @@
 import random { Rng }
 import server/scenarios { CommandResult, main_host, run_command }
 import ./losses { files, succeed }
-import ./main
-import ./old_stores
-import ./segments
-import ./world { pick }
+import /src/main
+import ../helpers/old_stores
+import /src/segments
+import ../world { pick }
 
 // A power-on and a tick. Its depth is made from those, so a reading that strays shows.
 type Point = (Int, Int)
