@@ -1,20 +1,8 @@
 // These tests run the real main on a simulated machine.
 import server/scenarios { CommandResult, check_all_or_nothing, check_concurrent, run_command }
+import ./end_to_end/helpers/commands { damaged, failed, ok, set_aside_warning, with_tool }
 import ./end_to_end/helpers/old_stores
 import ./segments
-
-fn with_tool(scene: fn()) { scenarios.run(main, autostart: false, scene) }
-
-// Runs a command on the store in log/, expects it to succeed, and returns what it prints.
-fn ok(arguments: Str, input: Str = "") -> Text {
-  result = run_command("log {arguments}", input: input)
-  expect (result.exit_code, result.stderr) == (0, "")
-  result.stdout
-}
-
-fn failed(exit_code: Int, message: Str) -> CommandResult {
-  CommandResult { exit_code, stderr: "divelog: {message}\n" }
-}
 
 test "init can be repeated, but can't change a store" with scenarios {
   with_tool(() => {
@@ -316,8 +304,7 @@ test "a receiver that repeats one time for every tick doesn't stop the clock" wi
     found = run_command("log dives")
     expect found.exit_code == 0
     expect found.stdout.lines()[1] == "1:50  0:00:00    4 m  timed     2027-01-05T10:00:49Z ±2s"
-    expect found.stderr
-      == "divelog: 58 fixes are set aside, so the times may be wrong. `fixes` tells why\n"
+    expect found.stderr == set_aside_warning(58)
   })
 }
 
@@ -505,7 +492,7 @@ test "a damaged byte is reported, and never changes an answer" (
 test "a lost file is reported" (file: StoreFile) with scenarios {
   with_season(() => {
     scenarios.remove_file("log/{file.name}")
-    expect run_command("log dives") == failed(3, "the store is damaged: {file.name} is missing")
+    expect run_command("log dives") == damaged(file.name, "is missing")
   })
 }
 
@@ -529,8 +516,7 @@ test "a lost newest file is reported, and its copy mends the store" with scenari
     backup = scenarios.read_file_bytes("log/{name}") else panic("the store has it")
     scenarios.remove_file("log/{name}")
     for command in ["verify", "dives", "seal", "tolerance 50"] {
-      expect run_command("log {command}", input: "4,0,7\n")
-        == failed(3, "the store is damaged: {name} is missing")
+      expect run_command("log {command}", input: "4,0,7\n") == damaged(name, "is missing")
     }
 
     scenarios.write_file("log/{name}", backup)
@@ -541,11 +527,10 @@ test "a lost newest file is reported, and its copy mends the store" with scenari
 test "a lost fix doesn't lock away the readings, and they can start a new store" with scenarios {
   with_store(() => {
     scenarios.remove_file("log/fixes/00000001")
-    expect run_command("log readings")
-      == failed(3, "the store is damaged: fixes/00000001 is missing")
+    expect run_command("log readings") == damaged("fixes/00000001", "is missing")
     rescued = run_command("log readings --raw")
     expect rescued == CommandResult {
-      ..failed(3, "the store is damaged: fixes/00000001 is missing"),
+      ..damaged("fixes/00000001", "is missing"),
       stdout: "power_on,tick,depth_m\n1,0,0.000\n1,50,4.000\n1,100,0.000\n2,0,0.000\n2,50,6.000\n2,100,0.000\n",
     }
 
@@ -573,8 +558,7 @@ test "a file from another store is reported if it doesn't fit this one" with sce
       "log/{name}",
       scenarios.read_file_bytes("other/{name}") else panic("it was saved"),
     )
-    expect run_command("log dives")
-      == failed(3, "the store is damaged: {name} conflicts with another file")
+    expect run_command("log dives") == damaged(name, "conflicts with another file")
   })
 }
 
@@ -589,8 +573,7 @@ test "another store's filled hole doesn't replace this one's readings" with scen
       "log/{name}",
       scenarios.read_file_bytes("other/{name}") else panic("it was saved"),
     )
-    expect run_command("log dives")
-      == failed(3, "the store is damaged: {name} conflicts with another file")
+    expect run_command("log dives") == damaged(name, "conflicts with another file")
   })
 }
 
@@ -602,7 +585,7 @@ test "verify still checks a segment that has been replaced" with scenarios {
     var contents = scenarios.read_file_bytes("log/{name}") else panic("the store has it")
     contents[contents.size - 1] ^= 1
     scenarios.write_file("log/{name}", contents)
-    expect run_command("log verify") == failed(3, "the store is damaged: {name} fails its checksum")
+    expect run_command("log verify") == damaged(name, "fails its checksum")
     expect ok("readings") == readings
   })
 }
@@ -636,7 +619,7 @@ test "a store that has lost its rate isn't taken for an empty folder" with scena
     _ = ok(each("seal", "fix 1:0 2027-01-05T10:00:00Z"), "1,0,0\n")
     scenarios.remove_file("log/logger")
     expect run_command("log {each("init --ticks-per-second 4", "fixes")}")
-      == failed(3, "the store is damaged: logger is missing")
+      == damaged("logger", "is missing")
   })
 }
 
@@ -645,7 +628,7 @@ test "init doesn't remake a store that has lost its first segment too" with scen
     _ = ok("init --ticks-per-second 4")
     for tick in [0, 400] { _ = ok("seal", "1,{tick},1\n") }
     for name in ["logger", "segments/00000001"] { scenarios.remove_file("log/{name}") }
-    expect run_command("log init") == failed(3, "the store is damaged: logger is missing")
+    expect run_command("log init") == damaged("logger", "is missing")
   })
 }
 
@@ -664,7 +647,7 @@ test "whichever files are lost with the rate, any that's left shows the damage" 
     }
 
     for command in ["verify", "init"] {
-      expect run_command("log {command}") == failed(3, "the store is damaged: logger is missing")
+      expect run_command("log {command}") == damaged("logger", "is missing")
     }
   })
 }
@@ -980,8 +963,7 @@ test "an interval isn't guessed at if the readings that it needs are damaged" wi
     var contents = scenarios.read_file_bytes("log/{name}") else panic("the store has it")
     contents[contents.size - 1] ^= 1
     scenarios.write_file("log/{name}", contents)
-    expect run_command("log dives --surface")
-      == failed(3, "the store is damaged: {name} fails its checksum")
+    expect run_command("log dives --surface") == damaged(name, "fails its checksum")
   })
 }
 
@@ -1022,10 +1004,8 @@ test "one store can have marked intervals, fixes set aside, a new tolerance and 
       1:3600  0:00:00  6.25 m          0:18:20  timed   2026-01-04T09:00:00Z ±38s
 
       """
-    expect run_command("log dives --surface") == CommandResult {
-      stdout: table_text,
-      stderr: "divelog: 2 fixes are set aside, so the times may be wrong. `fixes` tells why\n",
-    }
+    expect run_command("log dives --surface")
+      == CommandResult { stdout: table_text, stderr: set_aside_warning(2) }
 
     expect run_command("log dives --on 2026-01-04 --on 2026-03-01")
       == failed(2, "--on was given twice (see --help)")
@@ -1034,7 +1014,7 @@ test "one store can have marked intervals, fixes set aside, a new tolerance and 
 
     scenarios.write_file("log/fixes/00000001", "junk")
     expect run_command("log readings --raw") == CommandResult {
-      ..failed(3, "the store is damaged: fixes/00000001 is the wrong size"),
+      ..damaged("fixes/00000001", "is the wrong size"),
       stdout: "power_on,tick,depth_m\n{download}",
     }
   })
@@ -1051,7 +1031,7 @@ test "a search that finds nothing still says that a fix is set aside" with scena
     )
     _ = ok("seal", readings)
     _ = ok("add-fixes", fixes)
-    stderr = "divelog: 1 fix is set aside, so the times may be wrong. `fixes` tells why\n"
+    stderr = set_aside_warning(1)
     expect run_command("log dives --on 2027-01-04")
       == CommandResult { stdout: "DIVE  LENGTH  DEPTH  STATUS  START\n", stderr }
     expect run_command("log days --on 2027-01-04") == CommandResult {

@@ -6,25 +6,15 @@ import server/scenarios { CommandResult, run_command }
 import /src/fixes { Fix }
 import /src/helpers { at, ms, zone_named }
 import ./damage/losses
-import /src/main
+import ./helpers/commands { failed, ok, set_aside_warning, with_tool }
 import /src/stamps { Stamp }
 import ./world { Download, Habit, Sample, Told, World, ns_per_ms, pick }
 
-fn ok(arguments: Str, input: Str = "") -> Text {
-  result = run_command(arguments, input: input)
-  expect (result.exit_code, result.stderr) == (0, warning_for(arguments))
-  result.stdout
-}
-
-// Each command that gives times has to say how many fixes are set aside, and no other may. This
+// Runs one of the commands that give times, which have to say how many fixes are set aside. This
 // goes by what `fixes` lists, which `expect_fixes_judged` compares with the model.
-fn warning_for(arguments: Str) -> Text {
-  [store, "dives" | "days" | "clock" | "readings", ..] = arguments.words().list() else return ""
-  count = run_command("{store} fixes").stdout.count("  set aside: ")
-  if count == 0 { return "" }
-
-  subject: Text = if count == 1 { "1 fix is" } else { "{count} fixes are" }
-  "divelog: {subject} set aside, so the times may be wrong. `fixes` tells why\n"
+fn ask(query: Str, store: Str = "log") -> Text {
+  count = ok("fixes", store: store).count("  set aside: ")
+  ok(query, store: store, stderr: if count == 0 { "" } else { set_aside_warning(count) })
 }
 
 // The cells of a table whose columns are at least two spaces apart, without its headings.
@@ -62,7 +52,7 @@ fn run_any_command(edit world: World, edit rng: Rng) {
         world.tell(fix)
       }
 
-      _ = ok("log add-fixes", lines)
+      _ = ok("add-fixes", lines)
     }
     8 | 9 => set_withdrawn(edit world, rng.below(world.told.size + 2), true)
     10 => set_withdrawn(edit world, rng.below(world.told.size + 2), false)
@@ -72,7 +62,7 @@ fn run_any_command(edit world: World, edit rng: Rng) {
 
 fn add_fix(edit world: World, edit rng: Rng) {
   fix = world.draw_fix(edit rng)
-  _ = ok("log fix {fix.stamp} {time_text(fix)}")
+  _ = ok("fix {fix.stamp} {time_text(fix)}")
   world.tell(fix)
 }
 
@@ -84,7 +74,7 @@ fn set_withdrawn(edit world: World, number: Int, is_withdrawn: Bool) {
 }
 
 fn set_tolerance(edit world: World, tolerance: Int) {
-  _ = ok("log tolerance {tolerance}")
+  _ = ok("tolerance {tolerance}")
   world.tolerance = tolerance
 }
 
@@ -117,14 +107,12 @@ fn expect_readings_kept(world: World) {
 }
 
 fn expect_readings_listed(options: Str, samples: [Sample]) {
-  expect ok("log readings {options}")
-      .lines()[1..]
-      .map(line => line.split(',').list()[..3].join(","))
+  expect ask("readings {options}").lines()[1..].map(line => line.split(',').list()[..3].join(","))
     == samples.map(reading_line)
 }
 
 fn expect_dives_listed(options: Str, dives: [List<Sample>]) {
-  expect rows(ok("log dives {options}")).map(row => (row[0], row[2]))
+  expect rows(ask("dives {options}")).map(row => (row[0], row[2]))
     == dives.map(dive => ("{dive[0].stamp}", greatest_depth(dive)))
 }
 
@@ -151,7 +139,7 @@ fn expect_dives_counted(world: World, habit: Habit) {
 // Rule 3: every fix is kept, and one is set aside just when it conflicts with an earlier one that's
 // in use. Returns the fixes that are in use.
 fn expect_fixes_judged(world: World) -> List<Fix> {
-  listed = rows(ok("log fixes"))
+  listed = rows(ok("fixes"))
   expect listed.size == world.told.size
   var in_use = List<(Fix, Text)>()
   for index, Told { fix, is_withdrawn } in world.told {
@@ -176,12 +164,15 @@ fn expect_fixes_judged(world: World) -> List<Fix> {
 // Rule 3: a new store that's only given the fixes that aren't withdrawn prints the same times. It
 // gets its readings in one download, so the way that they arrived leaves no trace either.
 fn expect_no_trace(world: World) {
-  _ = ok("fresh init --ticks-per-second {world.ticks_per_second} --tolerance {world.tolerance}")
-  _ = ok("fresh seal", sealed_csv(world))
+  _ = ok(
+    "init --ticks-per-second {world.ticks_per_second} --tolerance {world.tolerance}",
+    store: "fresh",
+  )
+  _ = ok("seal", sealed_csv(world), store: "fresh")
   kept = world.told.filter(told => not told.is_withdrawn)
-  _ = ok("fresh add-fixes", kept.map(told => fix_line(told.fix)).join(""))
+  _ = ok("add-fixes", kept.map(told => fix_line(told.fix)).join(""), store: "fresh")
   for query in ["readings", "dives", "days", "clock"] {
-    expect ok("log {query}") == ok("fresh {query}")
+    expect ask(query) == ask(query, store: "fresh")
   }
 }
 
@@ -189,7 +180,7 @@ fn expect_no_trace(world: World) {
 data Printed { stamp: Stamp, status: Text, time: Int?, earliest: Int?, latest: Int? }
 
 fn shown_readings() -> List<Printed> {
-  ok("log readings").lines()[1..].map(line => {
+  ask("readings").lines()[1..].map(line => {
     [power_on, tick, _, status, best, earliest, latest] =
       line.split(',').list() else panic("it has seven columns")
     Printed {
@@ -236,8 +227,8 @@ fn shown_start(stamp: Stamp, row: [Text]) -> Printed {
 fn all_shown(zone_name: Str) -> List<List<Printed>> {
   [
     shown_readings(),
-    rows(ok("log dives --zone {zone_name}")).map(row => shown_start(at(row[0]), row)),
-    rows(ok("log clock --zone {zone_name}"), 2).map(row => shown_start(at("{row[0]}:0"), row)),
+    rows(ask("dives --zone {zone_name}")).map(row => shown_start(at(row[0]), row)),
+    rows(ask("clock --zone {zone_name}"), 2).map(row => shown_start(at("{row[0]}:0"), row)),
   ]
 }
 
@@ -286,7 +277,7 @@ fn expect_no_dive_missed(world: World, zone_name: Str) {
   }
 
   for day, dives in dives_on {
-    found = rows(ok("log dives --on {day} --zone {zone_name}")).map(row => at(row[0]))
+    found = rows(ask("dives --on {day} --zone {zone_name}")).map(row => at(row[0]))
     expect dives.all(dive => found.has(dive))
   }
 }
@@ -318,7 +309,7 @@ fn expect_lengths(world: World, options: Str, dives: [List<Sample>], readings: [
 }
 
 fn shown_seconds(options: Str) -> List<Int> {
-  rows(ok("log dives {options}")).map(row => {
+  rows(ask("dives {options}")).map(row => {
     [hours, minutes, seconds] =
       row[1].split(':').filter_map(part => part.to_int()) else panic("that isn't a length")
     hours * 3600 + minutes * 60 + seconds
@@ -345,7 +336,7 @@ fn Query.run(self, command: Str) -> Text {
   var options = "{@habit.options()} --zone {@zone_name}"
   if @asked.0 != "" { options.add(" --from {@asked.0}") }
   if @asked.1 != "~" { options.add(" --to {@asked.1}") }
-  ok("log {command} {options}")
+  ask("{command} {options}")
 }
 
 fn Query.format(self, pattern: Str, time_ms: Int?) -> Text? {
@@ -457,14 +448,10 @@ fn expect_surface_intervals(world: World, query: Query) {
 // Each command that tells of the rate goes by the one in force, and `init` accepts only that.
 fn expect_rate_in_force(world: World) {
   ticks = world.ticks_per_second.with_noun("tick", "ticks")
-  expect ok("log clock").lines()[0] == "{ticks} a second, give or take {world.tolerance} ppm"
+  expect ask("clock").lines()[0] == "{ticks} a second, give or take {world.tolerance} ppm"
 
   in_force = "--ticks-per-second {world.ticks_per_second} --tolerance {world.tolerance}"
-  refused = CommandResult {
-    exit_code: 1,
-    stderr: "divelog: that store was already made, with {in_force}\n",
-  }
-
+  refused = failed(1, "that store was already made, with {in_force}")
   before = losses.files()
   for ticks_per_second in [1, world.ticks_per_second] {
     for tolerance in tolerances {
@@ -511,16 +498,17 @@ test "the same readings give the same answers, however they're split and ordered
   }
 
   rng.shuffle(edit downloads)
-  scenarios.run(main.main, autostart: false, () => {
-    _ = ok("log init --ticks-per-second {world.ticks_per_second}")
+  with_tool(() => {
+    _ = ok("init --ticks-per-second {world.ticks_per_second}")
     for _ in 0..3 { add_fix(edit world, edit rng) }
     for download in downloads { seal(edit world, download) }
     expect world.sealed().size == world.samples.size
     expect_readings_kept(world)
     expect_no_trace(world)
-    for query in ["verify", "fixes"]
-        + world.dives().map(dive => "readings --dive {dive[0].stamp}") {
-      expect ok("log {query}") == ok("fresh {query}")
+    for command in ["verify", "fixes"] { expect ok(command) == ok(command, store: "fresh") }
+    for dive in world.dives() {
+      query = "readings --dive {dive[0].stamp}"
+      expect ask(query) == ask(query, store: "fresh")
     }
   })
 }
@@ -529,8 +517,8 @@ test "any history of commands keeps the rules" (seed: u64) with scenarios {
   set_time_limit(120s)
   var rng = random.new(seed), world = World.draw(edit rng)
   zone_name = pick<Text>(edit rng, ["UTC", "Australia/Hobart", "America/St_Johns"])
-  scenarios.run(main.main, autostart: false, () => {
-    _ = ok("log init --ticks-per-second {world.ticks_per_second}")
+  with_tool(() => {
+    _ = ok("init --ticks-per-second {world.ticks_per_second}")
     for _ in 0..rng.below(32) { run_any_command(edit world, edit rng) }
     expect_rate_in_force(world)
     _ = expect_rules_kept(world, zone_name)
@@ -546,8 +534,8 @@ test "whatever the fixes, the options give the model's dives" (seed: u64) with s
   set_time_limit(120s)
   var rng = random.new(seed), world = World.draw(edit rng)
   habit = Habit.draw(edit rng)
-  scenarios.run(main.main, autostart: false, () => {
-    _ = ok("log init --ticks-per-second {world.ticks_per_second}")
+  with_tool(() => {
+    _ = ok("init --ticks-per-second {world.ticks_per_second}")
     for _ in 0..rng.below(24) { run_any_command(edit world, edit rng) }
     expect_dives_counted(world, habit)
   })
@@ -558,8 +546,8 @@ test "any account agrees with the model, and with the truth once the fixes are r
   set_time_limit(120s)
   var rng = random.new(seed), world = World.draw(edit rng)
   queries = List.filled_by(4, _ => Query.draw(edit rng))
-  scenarios.run(main.main, autostart: false, () => {
-    _ = ok("log init --ticks-per-second {world.ticks_per_second}")
+  with_tool(() => {
+    _ = ok("init --ticks-per-second {world.ticks_per_second}")
     for _ in 0..rng.below(24) { run_any_command(edit world, edit rng) }
     for query in queries { expect_account(world, query) }
 
@@ -572,8 +560,8 @@ test "any search's surface intervals agree with the model" (seed: u64) with scen
   set_time_limit(120s)
   var rng = random.new(seed), world = World.draw(edit rng)
   queries = List.filled_by(4, _ => Query.draw(edit rng))
-  scenarios.run(main.main, autostart: false, () => {
-    _ = ok("log init --ticks-per-second {world.ticks_per_second}")
+  with_tool(() => {
+    _ = ok("init --ticks-per-second {world.ticks_per_second}")
     for _ in 0..rng.below(24) { run_any_command(edit world, edit rng) }
     for query in queries { expect_surface_intervals(world, query) }
   })

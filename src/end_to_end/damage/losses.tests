@@ -1,7 +1,7 @@
 // Loses each file of a store in turn, after each kind of change. It finds the files by looking, and
 // knows nothing of what they're for.
 import server/scenarios { CommandResult, main_host, run_command }
-import /src/main
+import ../helpers/commands { damaged, ok, with_tool }
 import ../helpers/old_stores
 
 table Change | arguments: Str                 | input: Str {
@@ -17,21 +17,17 @@ table Change | arguments: Str                 | input: Str {
 
 fn Change.run(self) -> CommandResult { run_command("log {@arguments}", input: @input) }
 
-pub fn succeed(arguments: Str, input: Str = "") {
-  expect run_command("log {arguments}", input: input).exit_code == 0
-}
-
 type Origin = this_version | first_version
 
 // Either store has the reading at 1:10, and fix 1.
 fn with_store(origin: Origin, scene: fn()) {
-  scenarios.run(main.main, autostart: false, () => {
+  with_tool(() => {
     match origin {
       :first_version => old_stores.write_two_downloads()
       :this_version => {
-        succeed("init")
-        succeed("seal", "1,0,0\n1,10,4\n1,60,4\n1,70,0\n")
-        succeed("fix 1:0 2027-01-05T10:00:00Z")
+        _ = ok("init")
+        _ = ok("seal", "1,0,0\n1,10,4\n1,60,4\n1,70,0\n")
+        _ = ok("fix 1:0 2027-01-05T10:00:00Z")
       }
     }
 
@@ -62,11 +58,7 @@ fn expect_every_loss_told_or_harmless() {
     scenarios.remove_file("log/{name}")
     after = answers()
     if after != before {
-      told = CommandResult {
-        exit_code: 3,
-        stderr: "divelog: the store is damaged: {name} is missing\n",
-      }
-
+      told = damaged(name, "is missing")
       expect after.all(answer => answer == told)
       for change in Change.all { expect change.run() == told }
     }
@@ -80,15 +72,11 @@ fn expect_every_loss_told_or_harmless() {
 
 test "whichever file is lost, init tells of it or goes by the tolerance in force" with scenarios {
   with_store(each(Origin.all), () => {
-    succeed("tolerance 50")
+    _ = ok("tolerance 50")
     for name, contents in files() {
       scenarios.remove_file("log/{name}")
       result = run_command("log init --tolerance 50")
-      expect result == CommandResult {}
-        or result == CommandResult {
-          exit_code: 3,
-          stderr: "divelog: the store is damaged: {name} is missing\n",
-        }
+      expect result == CommandResult {} or result == damaged(name, "is missing")
 
       scenarios.write_file("log/{name}", contents)
     }
@@ -96,8 +84,8 @@ test "whichever file is lost, init tells of it or goes by the tolerance in force
 }
 
 test "after init, a lost file is reported or changes no answer" with scenarios {
-  scenarios.run(main.main, autostart: false, () => {
-    succeed("init --ticks-per-second 4")
+  with_tool(() => {
+    _ = ok("init --ticks-per-second 4")
     expect_every_loss_told_or_harmless()
   })
 }
@@ -128,7 +116,7 @@ test "a change that was cut short isn't damage, and is protected once it's repea
     if steps == 0 { expect exit_code == 3 }
     if steps == 24 { expect exit_code == 0 }
 
-    succeed("verify")
+    _ = ok("verify")
     expect change.run().exit_code == 0
     expect_every_loss_told_or_harmless()
   })
@@ -140,7 +128,7 @@ test "after a harmless loss, the next change protects the store and the copy doe
 ) with scenarios {
   set_time_limit(120s)
   with_store(origin, () => {
-    succeed("seal", "4,0,1\n")
+    _ = ok("seal", "4,0,1\n")
     for name, contents in files() {
       scenarios.remove_file("log/{name}")
       if next.run().exit_code == 0 {
@@ -149,7 +137,7 @@ test "after a harmless loss, the next change protects the store and the copy doe
       }
 
       scenarios.write_file("log/{name}", contents)
-      succeed("verify")
+      _ = ok("verify")
     }
   })
 }

@@ -1,8 +1,8 @@
 // Harms any of a store's files at once, and checks what `readings --raw` gets back.
 import random { Rng }
 import server/scenarios { CommandResult, main_host, run_command }
-import ./losses { files, succeed }
-import /src/main
+import ./losses { files }
+import ../helpers/commands { damaged, failed, ok, with_tool }
 import ../helpers/old_stores
 import /src/segments
 import ../world { pick }
@@ -19,11 +19,11 @@ fn csv(points: [Point]) -> Text { "power_on,tick,depth_m\n{points.map(line_of).j
 // Makes a store, and returns the readings that each file of segments/ holds. A download has both
 // ends of each of its power-ons, so one that adds to a power-on is sealed with a copy of all of it.
 fn draw_store(edit rng: Rng) -> Map<Text, List<Point>> {
-  succeed("init")
+  _ = ok("init")
   var sealed = Set<Point>(), held = Map<Text, List<Point>>()
   for step in 0..rng.below(9) {
     if rng.below(3) == 0 {
-      succeed("fix 1:0 2027-01-05T10:0{step}:00Z")  // All but the first are set aside.
+      _ = ok("fix 1:0 2027-01-05T10:0{step}:00Z")  // All but the first are set aside.
       continue
     }
 
@@ -31,7 +31,7 @@ fn draw_store(edit rng: Rng) -> Map<Text, List<Point>> {
     download =
       power_ons.flat_map(power_on => { [0, 1 + rng.below(4), 5].map(tick => (power_on, tick)) })
 
-    succeed("seal", csv(download))
+    _ = ok("seal", csv(download))
     changed = download.filter(point => not sealed.has(point)).map(point => point.0)
     sealed.extend(download)
     if changed.is_empty() { continue }
@@ -62,7 +62,7 @@ test "whatever is harmed, every reading of an intact file comes back, and no wro
     with scenarios {
   set_time_limit(120s)
   var rng = random.new(seed)
-  scenarios.run(main.main, autostart: false, () => {
+  with_tool(() => {
     held = draw_store(edit rng)
     names = files().keys()
     var harms = Map<Text, Harm>()
@@ -112,9 +112,9 @@ fn leaves_a_trace(name: Str, names: [Text], harms: Map<Text, Harm>) -> Bool {
 }
 
 fn with_downloads(downloads: [Str], scene: fn()) {
-  scenarios.run(main.main, autostart: false, () => {
-    succeed("init")
-    for download in downloads { succeed("seal", download) }
+  with_tool(() => {
+    _ = ok("init")
+    for download in downloads { _ = ok("seal", download) }
     scene()
   })
 }
@@ -197,13 +197,12 @@ test "a reading that another store's file disputes is told, and not printed as r
 }
 
 test "a store that the first version wrote gives all its readings, even a wild one" with scenarios {
-  scenarios.run(main.main, autostart: false, () => {
+  with_tool(() => {
     old_stores.write_two_downloads()
     scenarios.remove_file("log/segments/00000001")
     expect run_command("log readings --raw") == CommandResult {
-      exit_code: 3,
+      ..damaged("segments/00000001", "is missing"),
       stdout: "power_on,tick,depth_m\n2,0,0.000\n2,10,7.000\n2,4294967295,0.000\n",
-      stderr: "divelog: the store is damaged: segments/00000001 is missing\n",
     }
   })
 }
@@ -211,10 +210,8 @@ test "a store that the first version wrote gives all its readings, even a wild o
 test "--raw takes no other option, and needs a store" with scenarios {
   with_downloads([csv([(1, 0)])], () => {
     for option in ["--dive 1:0", "--min-depth 0", "--join 0", "--dive 1:0 --join 5"] {
-      expect run_command("log readings --raw {option}") == CommandResult {
-        exit_code: 2,
-        stderr: "divelog: --raw can't be used with another option (see --help)\n",
-      }
+      expect run_command("log readings --raw {option}")
+        == failed(2, "--raw can't be used with another option (see --help)")
     }
 
     for dir in [".", "nowhere"] {
