@@ -1,6 +1,7 @@
 // These tests run the real main on a simulated machine.
 import server/scenarios { CommandResult, check_all_or_nothing, check_concurrent, run_command }
 import ./end_to_end/helpers/commands { damaged, failed, ok, set_aside_warning, with_tool }
+import ./end_to_end/helpers/files
 import ./end_to_end/helpers/old_stores
 import ./segments
 
@@ -242,7 +243,7 @@ test "whatever fails, init can be run again" with scenarios {
 // The folder is there already, or else `clock` would tell an empty one from none.
 test "whatever fails, init makes a whole store or none, and ends with a receipt" with scenarios {
   with_tool(() => {
-    scenarios.write_file("log/notes.txt", "")
+    files.write("notes.txt", "")
     check_all_or_nothing("log init", reads: ["log clock"])
   })
 }
@@ -474,9 +475,7 @@ test "a damaged byte is reported, and never changes an answer" (
     expect ok("verify") == "20 readings and 3 fixes are intact\n"
     dives = ok("dives")
     readings = ok("readings")
-    var contents = scenarios.read_file_bytes("log/{file.name}") else panic("the store has it")
-    contents[Int(position) % contents.size] ^= 1 << (bit % 8)
-    scenarios.write_file("log/{file.name}", contents)
+    files.flip_bit(file.name, position, bit)
 
     checked = run_command("log verify")
     expect checked.exit_code == 3 and checked.stderr.contains("damaged: {file.name} ")
@@ -491,7 +490,7 @@ test "a damaged byte is reported, and never changes an answer" (
 
 test "a lost file is reported" (file: StoreFile) with scenarios {
   with_season(() => {
-    scenarios.remove_file("log/{file.name}")
+    files.remove(file.name)
     expect run_command("log dives") == damaged(file.name, "is missing")
   })
 }
@@ -499,9 +498,7 @@ test "a lost file is reported" (file: StoreFile) with scenarios {
 test "a damaged receipt is reported" (position: u16, bit: u8) with scenarios {
   with_store(() => {
     name = "receipts/0000000{each(1..=3)}"
-    var contents = scenarios.read_file_bytes("log/{name}") else panic("the store has it")
-    contents[Int(position) % contents.size] ^= 1 << (bit % 8)
-    scenarios.write_file("log/{name}", contents)
+    files.flip_bit(name, position, bit)
     checked = run_command("log verify")
     expect checked.exit_code == 3 and checked.stderr.contains("damaged: {name} ")
   })
@@ -513,20 +510,20 @@ test "a lost newest file is reported, and its copy mends the store" with scenari
     _ = ok("withdraw 1")
     dives = ok("dives")
     name = each("segments/00000002", "fixes/00000002")
-    backup = scenarios.read_file_bytes("log/{name}") else panic("the store has it")
-    scenarios.remove_file("log/{name}")
+    backup = files.read(name)
+    files.remove(name)
     for command in ["verify", "dives", "seal", "tolerance 50"] {
       expect run_command("log {command}", input: "4,0,7\n") == damaged(name, "is missing")
     }
 
-    scenarios.write_file("log/{name}", backup)
+    files.write(name, backup)
     expect ok("verify") == "8 readings and 1 fix are intact\n" and ok("dives") == dives
   })
 }
 
 test "a lost fix doesn't lock away the readings, and they can start a new store" with scenarios {
   with_store(() => {
-    scenarios.remove_file("log/fixes/00000001")
+    files.remove("fixes/00000001")
     expect run_command("log readings") == damaged("fixes/00000001", "is missing")
     rescued = run_command("log readings --raw")
     expect rescued == CommandResult {
@@ -543,36 +540,21 @@ test "a lost fix doesn't lock away the readings, and they can start a new store"
 test "a file from another store is reported if it doesn't fit this one" with scenarios {
   with_store(() => {
     // Its second segment overlaps this store's first, and it withdraws a fix that this store lacks.
-    for (command, input) in [
-      ("init", ""),
+    name = each("segments/00000002", "fixes/00000002")
+    files.copy_from_other_store(name, [
       ("seal", "0,0,0\n"),
       ("seal", "2,100,0\n"),
       ("add-fixes", "1,0,2027-01-05T10:00:00Z\n2,0,2027-01-06T10:00:00Z\n"),
       ("withdraw 2", ""),
-    ] {
-      expect run_command("other {command}", input: input).exit_code == 0
-    }
-
-    name = each("segments/00000002", "fixes/00000002")
-    scenarios.write_file(
-      "log/{name}",
-      scenarios.read_file_bytes("other/{name}") else panic("it was saved"),
-    )
+    ])
     expect run_command("log dives") == damaged(name, "conflicts with another file")
   })
 }
 
 test "another store's filled hole doesn't replace this one's readings" with scenarios {
   with_store(() => {
-    for (command, input) in [("init", ""), ("seal", "1,0,0\n1,100,0\n"), ("seal", "1,50,7\n")] {
-      expect run_command("other {command}", input: input).exit_code == 0
-    }
-
     name = "segments/00000002"
-    scenarios.write_file(
-      "log/{name}",
-      scenarios.read_file_bytes("other/{name}") else panic("it was saved"),
-    )
+    files.copy_from_other_store(name, [("seal", "1,0,0\n1,100,0\n"), ("seal", "1,50,7\n")])
     expect run_command("log dives") == damaged(name, "conflicts with another file")
   })
 }
@@ -582,9 +564,7 @@ test "verify still checks a segment that has been replaced" with scenarios {
     _ = ok("seal", "2,60,9\n")
     readings = ok("readings")
     name = "segments/00000001"
-    var contents = scenarios.read_file_bytes("log/{name}") else panic("the store has it")
-    contents[contents.size - 1] ^= 1
-    scenarios.write_file("log/{name}", contents)
+    files.damage_last_block(name)
     expect run_command("log verify") == damaged(name, "fails its checksum")
     expect ok("readings") == readings
   })
@@ -617,7 +597,7 @@ test "a store that has lost its rate isn't taken for an empty folder" with scena
   with_tool(() => {
     _ = ok("init")
     _ = ok(each("seal", "fix 1:0 2027-01-05T10:00:00Z"), "1,0,0\n")
-    scenarios.remove_file("log/logger")
+    files.remove("logger")
     expect run_command("log {each("init --ticks-per-second 4", "fixes")}")
       == damaged("logger", "is missing")
   })
@@ -627,7 +607,7 @@ test "init doesn't remake a store that has lost its first segment too" with scen
   with_tool(() => {
     _ = ok("init --ticks-per-second 4")
     for tick in [0, 400] { _ = ok("seal", "1,{tick},1\n") }
-    for name in ["logger", "segments/00000001"] { scenarios.remove_file("log/{name}") }
+    for name in ["logger", "segments/00000001"] { files.remove(name) }
     expect run_command("log init") == damaged("logger", "is missing")
   })
 }
@@ -638,12 +618,12 @@ test "whichever files are lost with the rate, any that's left shows the damage" 
   with_store(() => {
     _ = ok("seal", "3,0,0\n")
     _ = ok("withdraw 1")
-    scenarios.remove_file("log/logger")
-    for name in lost { scenarios.remove_file("log/{name}") }
+    files.remove("logger")
+    for name in lost { files.remove(name) }
 
     // The receipts show the damage too, so they go unless they're all that's left.
     if lost.size < names.size {
-      for number in 1..=5 { scenarios.remove_file("log/receipts/0000000{number}") }
+      for number in 1..=5 { files.remove("receipts/0000000{number}") }
     }
 
     for command in ["verify", "init"] {
@@ -960,9 +940,7 @@ test "only a reading under 0.5 m makes an interval plain, whichever download it'
 test "an interval isn't guessed at if the readings that it needs are damaged" with scenarios {
   with_two_days(() => {
     name = "segments/00000001"
-    var contents = scenarios.read_file_bytes("log/{name}") else panic("the store has it")
-    contents[contents.size - 1] ^= 1
-    scenarios.write_file("log/{name}", contents)
+    files.damage_last_block(name)
     expect run_command("log dives --surface") == damaged(name, "fails its checksum")
   })
 }
@@ -1012,7 +990,7 @@ test "one store can have marked intervals, fixes set aside, a new tolerance and 
     expect ok("tolerance 50") == "the tolerance is 50 parts per million\n"
     expect ok("init --tolerance 50") == ""
 
-    scenarios.write_file("log/fixes/00000001", "junk")
+    files.write("fixes/00000001", "junk")
     expect run_command("log readings --raw") == CommandResult {
       ..damaged("fixes/00000001", "is the wrong size"),
       stdout: "power_on,tick,depth_m\n{download}",

@@ -5,8 +5,8 @@ import time
 import server/scenarios { CommandResult, run_command }
 import /src/fixes { Fix }
 import /src/helpers { at, ms, zone_named }
-import ./damage/losses
 import ./helpers/commands { failed, ok, set_aside_warning, with_tool }
+import ./helpers/files
 import /src/stamps { Stamp }
 import ./world { Download, Habit, Sample, Told, World, ns_per_ms, pick }
 
@@ -452,7 +452,7 @@ fn expect_rate_in_force(world: World) {
 
   in_force = "--ticks-per-second {world.ticks_per_second} --tolerance {world.tolerance}"
   refused = failed(1, "that store was already made, with {in_force}")
-  before = losses.files()
+  before = files.all()
   for ticks_per_second in [1, world.ticks_per_second] {
     for tolerance in tolerances {
       options = "--ticks-per-second {ticks_per_second} --tolerance {tolerance}"
@@ -461,7 +461,7 @@ fn expect_rate_in_force(world: World) {
     }
   }
 
-  expect losses.files() == before
+  expect files.all() == before
 }
 
 // Returns whether rule 5 applied.

@@ -2,6 +2,7 @@
 // knows nothing of what they're for.
 import server/scenarios { CommandResult, main_host, run_command }
 import ../helpers/commands { damaged, ok, with_tool }
+import ../helpers/files
 import ../helpers/old_stores
 
 table Change | arguments: Str                 | input: Str {
@@ -35,27 +36,15 @@ fn with_store(origin: Origin, scene: fn()) {
   })
 }
 
-// The contents of each file, by its name in the store.
-pub fn files() -> Map<Text, List<u8>> {
-  main_host().edit_disk(disk => {
-    var found = Map<Text, List<u8>>()
-    for path, contents in disk.files {
-      if path.cut_text("log/").1 is some(name) { found[name] = contents }
-    }
-
-    found
-  })
-}
-
 fn answers() -> List<CommandResult> {
   ["verify", "readings", "dives", "days", "fixes", "clock"].map(query => run_command("log {query}"))
 }
 
 fn expect_every_loss_told_or_harmless() {
-  (saved, before) = (files(), answers())
+  (saved, before) = (files.all(), answers())
   expect saved.has("logger") and before.all(answer => answer.exit_code == 0)
   for name, contents in saved {
-    scenarios.remove_file("log/{name}")
+    files.remove(name)
     after = answers()
     if after != before {
       told = damaged(name, "is missing")
@@ -63,8 +52,8 @@ fn expect_every_loss_told_or_harmless() {
       for change in Change.all { expect change.run() == told }
     }
 
-    scenarios.write_file("log/{name}", contents)
-    expect files() == saved
+    files.write(name, contents)
+    expect files.all() == saved
   }
 
   expect answers() == before
@@ -73,12 +62,12 @@ fn expect_every_loss_told_or_harmless() {
 test "whichever file is lost, init tells of it or goes by the tolerance in force" with scenarios {
   with_store(each(Origin.all), () => {
     _ = ok("tolerance 50")
-    for name, contents in files() {
-      scenarios.remove_file("log/{name}")
+    for name, contents in files.all() {
+      files.remove(name)
       result = run_command("log init --tolerance 50")
       expect result == CommandResult {} or result == damaged(name, "is missing")
 
-      scenarios.write_file("log/{name}", contents)
+      files.write(name, contents)
     }
   })
 }
@@ -129,14 +118,14 @@ test "after a harmless loss, the next change protects the store and the copy doe
   set_time_limit(120s)
   with_store(origin, () => {
     _ = ok("seal", "4,0,1\n")
-    for name, contents in files() {
-      scenarios.remove_file("log/{name}")
+    for name, contents in files.all() {
+      files.remove(name)
       if next.run().exit_code == 0 {
         expect_every_loss_told_or_harmless()
-        expect files().get(name) is none or files().get(name) == contents
+        expect files.all().get(name) is none or files.all().get(name) == contents
       }
 
-      scenarios.write_file("log/{name}", contents)
+      files.write(name, contents)
       _ = ok("verify")
     }
   })

@@ -1,8 +1,8 @@
 // Harms any of a store's files at once, and checks what `readings --raw` gets back.
 import random { Rng }
 import server/scenarios { CommandResult, main_host, run_command }
-import ./losses { files }
 import ../helpers/commands { damaged, failed, ok, with_tool }
+import ../helpers/files
 import ../helpers/old_stores
 import /src/segments
 import ../world { pick }
@@ -45,15 +45,12 @@ fn draw_store(edit rng: Rng) -> Map<Text, List<Point>> {
 
 type Harm = lost | flipped | cut | denied
 
-fn Harm.apply(self, name: Str, take contents: List<u8>, edit rng: Rng) {
+fn Harm.apply(self, name: Str, contents: [u8], edit rng: Rng) {
   at = rng.below(contents.size)
   match self {
-    :lost => scenarios.remove_file("log/{name}")
-    :flipped => {
-      contents[at] ^= 1 << rng.below(8)
-      scenarios.write_file("log/{name}", contents)
-    }
-    :cut => scenarios.write_file("log/{name}", contents[..at])
+    :lost => files.remove(name)
+    :flipped => files.flip_bit(name, at, rng.below(8))
+    :cut => files.write(name, contents[..at])
     :denied => main_host().edit_disk(disk => disk.denied.push("log/{name}"))
   }
 }
@@ -64,19 +61,19 @@ test "whatever is harmed, every reading of an intact file comes back, and no wro
   var rng = random.new(seed)
   with_tool(() => {
     held = draw_store(edit rng)
-    names = files().keys()
+    names = files.all().keys()
     var harms = Map<Text, Harm>()
     one_in = pick(edit rng, [2, 4, 12])
-    for name, contents in files() {
+    for name, contents in files.all() {
       if rng.below(one_in) > 0 { continue }
       harm = pick(edit rng, Harm.all)
       harm.apply(name, contents, edit rng)
       harms[name] = harm
     }
 
-    before = files()
+    before = files.all()
     result = run_command("log readings --raw")
-    expect files() == before
+    expect files.all() == before
     expect result.exit_code == run_command("log verify").exit_code
     if before.is_empty() { return }  // There's no store left.
 
@@ -137,16 +134,14 @@ test "a long power-on comes back once, without the old segments or without their
       ("segments/00000001", copy points[..segments.max_readings + 2]),
       ("segments/00000002", with_hole),
     )
-    scenarios.remove_file("log/{name}")
+    files.remove(name)
     expect_salvaged(left, ["the store is damaged: {name} is missing"])
   })
 }
 
 test "a damaged block only loses its own readings" with scenarios {
   with_downloads([csv([(1, 0), (3, 0)]), csv([(4, 0)])], () => {
-    var contents = scenarios.read_file_bytes("log/segments/00000001") else panic("the store has it")
-    contents[contents.size - 1] ^= 1
-    scenarios.write_file("log/segments/00000001", contents)
+    files.damage_last_block("segments/00000001")
     expect_salvaged(
       [(1, 0), (4, 0)],
       ["the store is damaged: segments/00000001 fails its checksum"],
@@ -159,7 +154,7 @@ test "a lost folder or a stray file doesn't stop it" with scenarios {
     main_host().edit_disk(disk => { _ = disk.folders.swap_remove("log/fixes") })
     expect_salvaged([(1, 0)], ["the store is damaged: fixes is missing"])
 
-    scenarios.write_file("log/fixes/20270107000000", "")
+    files.write("fixes/20270107000000", "")
     expect_salvaged(
       [(1, 0)],
       [
@@ -173,15 +168,8 @@ test "a lost folder or a stray file doesn't stop it" with scenarios {
 test "a reading that another store's file disputes is told, and not printed as right"
     with scenarios {
   with_downloads([csv([(1, 0), (1, 2), (1, 5)])], () => {
-    for (command, input) in [("init", ""), ("seal", "0,0,0\n"), ("seal", "1,2,7\n")] {
-      expect run_command("other {command}", input: input).exit_code == 0
-    }
-
     name = "segments/00000002"
-    scenarios.write_file(
-      "log/{name}",
-      scenarios.read_file_bytes("other/{name}") else panic("it was saved"),
-    )
+    files.copy_from_other_store(name, [("seal", "0,0,0\n"), ("seal", "1,2,7\n")])
     expect_salvaged(
       [(1, 0), (1, 5)],
       [
@@ -190,7 +178,7 @@ test "a reading that another store's file disputes is told, and not printed as r
       ],
     )
 
-    scenarios.remove_file("log/{name}")
+    files.remove(name)
     expect run_command("log readings --raw")
       == CommandResult { stdout: csv([(1, 0), (1, 2), (1, 5)]) }
   })
@@ -199,7 +187,7 @@ test "a reading that another store's file disputes is told, and not printed as r
 test "a store that the first version wrote gives all its readings, even a wild one" with scenarios {
   with_tool(() => {
     old_stores.write_two_downloads()
-    scenarios.remove_file("log/segments/00000001")
+    files.remove("segments/00000001")
     expect run_command("log readings --raw") == CommandResult {
       ..damaged("segments/00000001", "is missing"),
       stdout: "power_on,tick,depth_m\n2,0,0.000\n2,10,7.000\n2,4294967295,0.000\n",
