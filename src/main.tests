@@ -1,8 +1,10 @@
 // These tests run the real main on a simulated machine.
 import server/scenarios { CommandResult, check_all_or_nothing, check_concurrent, run_command }
+import ./end_to_end/helpers/changes { Change }
 import ./end_to_end/helpers/commands { damaged, failed, ok, set_aside_warning, with_tool }
 import ./end_to_end/helpers/files
 import ./end_to_end/helpers/old_stores
+import ./end_to_end/helpers/stores { with_store }
 import ./segments
 
 test "init can be repeated, but can't change a store" with scenarios {
@@ -248,16 +250,6 @@ test "whatever fails, init makes a whole store or none, and ends with a receipt"
   })
 }
 
-// A store with two power-ons of 100 ticks, and a fix at the start of the first.
-fn with_store(scene: fn()) {
-  with_tool(() => {
-    _ = ok("init")
-    _ = ok("seal", "1,0,0\n1,50,4\n1,100,0\n2,0,0\n2,50,6\n2,100,0\n")
-    expect ok("fix 1:0 2027-01-05T10:00:00Z") == "fix 1: in use\n"
-    scene()
-  })
-}
-
 const first_fix = "fix 1 (1:0 at 2027-01-05T10:00:00Z)"
 
 test "a fix that's set aside is kept, and comes back when the other is withdrawn" with scenarios {
@@ -327,39 +319,18 @@ test "the times at the ends of the calendar are accepted, and none beyond" with 
   })
 }
 
-table Change | arguments: Str {
-  seal       | "log seal readings.csv"
-  seal_other | "log seal other.csv"
-  fill_hole  | "log seal hole.csv"
-  fix        | "log fix 2:0 2027-01-05T10:02:00Z"
-  add_fixes  | "log add-fixes fixes.csv"
-  withdraw   | "log withdraw 1"
-  tolerance  | "log tolerance 50"
-}
-
-fn write_downloads() {
-  scenarios.write_file("readings.csv", "1,200,1\n3,0,2\n")
-  scenarios.write_file("hole.csv", "1,60,9\n2,60,0\n")
-  scenarios.write_file("other.csv", "3,0,9\n4,0,2\n")
-  scenarios.write_file("fixes.csv", "2,0,2027-01-06T00:00:00Z\n3,0,2027-01-07T00:00:00Z\n")
-}
-
 const state: List<Text> = ["log readings", "log fixes"]
 
 test "whatever fails, a change is made whole or not at all" (change: Change) with scenarios {
   set_time_limit(120s)
-  with_store(() => {
-    write_downloads()
-    check_all_or_nothing(change.arguments, reads: state)
-  })
+  with_store(() => { check_all_or_nothing(change.prepare(), reads: state) })
 }
 
 test "two commands at once act as if one ran after the other" (first: Change, second: Change?)
     with scenarios {
   set_time_limit(120s)
   with_store(() => {
-    write_downloads()
-    check_concurrent(first.arguments, second?.arguments else "log readings", reads: state)
+    check_concurrent(first.prepare(), second?.prepare() else "log readings", reads: state)
   })
 }
 
@@ -572,12 +543,20 @@ test "verify still checks a segment that has been replaced" with scenarios {
 
 test "a change at the same time is never taken for damage by --raw" with scenarios {
   with_store(() => {
-    write_downloads()
     check_concurrent(
-      each(Change.fill_hole, Change.withdraw).arguments,
+      each(Change.fill_hole, Change.withdraw).prepare(),
       "log readings --raw",
       reads: state,
     )
+  })
+}
+
+test "of two downloads at once that give a reading different depths, one wins" with scenarios {
+  with_store(() => {
+    (first, second) =
+      each((Change.extend.prepare(), "log seal"), ("log seal", Change.extend.prepare()))
+    clashing = "3,0,2\n4,0,2\n"
+    check_concurrent(first, second, reads: state, first_input: clashing, second_input: clashing)
   })
 }
 

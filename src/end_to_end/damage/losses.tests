@@ -1,40 +1,10 @@
 // Loses each file of a store in turn, after each kind of change. It finds the files by looking, and
 // knows nothing of what they're for.
 import server/scenarios { CommandResult, main_host, run_command }
+import ../helpers/changes { Change }
 import ../helpers/commands { damaged, ok, with_tool }
 import ../helpers/files
-import ../helpers/old_stores
-
-table Change | arguments: Str                 | input: Str {
-  seal       | "seal"                         | "3,0,0\n3,10,5\n"
-  seal_again | "seal"                         | "1,10,4\n"
-  fill_hole  | "seal"                         | "1,20,18\n"
-  fix        | "fix 2:0 2027-01-06T10:00:00Z" | ""
-  add_fixes  | "add-fixes"                    | "1,70,2027-01-05T10:01:10Z\n"
-  withdraw   | "withdraw 1"                   | ""
-  restore    | "restore 1"                    | ""
-  tolerance  | "tolerance 50"                 | ""
-}
-
-fn Change.run(self) -> CommandResult { run_command("log {@arguments}", input: @input) }
-
-type Origin = this_version | first_version
-
-// Either store has the reading at 1:10, and fix 1.
-fn with_store(origin: Origin, scene: fn()) {
-  with_tool(() => {
-    match origin {
-      :first_version => old_stores.write_two_downloads()
-      :this_version => {
-        _ = ok("init")
-        _ = ok("seal", "1,0,0\n1,10,4\n1,60,4\n1,70,0\n")
-        _ = ok("fix 1:0 2027-01-05T10:00:00Z")
-      }
-    }
-
-    scene()
-  })
-}
+import ../helpers/stores { Origin, with_store_from }
 
 fn answers() -> List<CommandResult> {
   ["verify", "readings", "dives", "days", "fixes", "clock"].map(query => run_command("log {query}"))
@@ -49,7 +19,7 @@ fn expect_every_loss_told_or_harmless() {
     if after != before {
       told = damaged(name, "is missing")
       expect after.all(answer => answer == told)
-      for change in Change.all { expect change.run() == told }
+      for change in Change.all { expect run_command(change.prepare()) == told }
     }
 
     files.write(name, contents)
@@ -60,7 +30,7 @@ fn expect_every_loss_told_or_harmless() {
 }
 
 test "whichever file is lost, init tells of it or goes by the tolerance in force" with scenarios {
-  with_store(each(Origin.all), () => {
+  with_store_from(each(Origin.all), () => {
     _ = ok("tolerance 50")
     for name, contents in files.all() {
       files.remove(name)
@@ -85,9 +55,9 @@ test "after any changes, a lost file is reported or changes no answer" (
   second: Change?,
 ) with scenarios {
   set_time_limit(120s)
-  with_store(origin, () => {
-    expect first.run().exit_code == 0
-    if second is some(change) { expect change.run().exit_code == 0 }
+  with_store_from(origin, () => {
+    expect run_command(first.prepare()).exit_code == 0
+    if second is some(change) { expect run_command(change.prepare()).exit_code == 0 }
     expect_every_loss_told_or_harmless()
   })
 }
@@ -96,17 +66,17 @@ test "a change that was cut short isn't damage, and is protected once it's repea
     with scenarios {
   set_time_limit(120s)
   change = each(Change.seal, Change.tolerance)
-  with_store(each(Origin.all), () => {
+  with_store_from(each(Origin.all), () => {
     // The disk fails at each of the change's steps in turn, and in the last case after them all.
-    steps = each(0..=24)
+    (steps, command) = (each(0..=24), change.prepare())
     main_host().edit_disk(disk => { disk.failing_changes = [steps] })
-    exit_code = change.run().exit_code
+    exit_code = run_command(command).exit_code
     main_host().edit_disk(disk => { disk.failing_changes = [] })
     if steps == 0 { expect exit_code == 3 }
     if steps == 24 { expect exit_code == 0 }
 
     _ = ok("verify")
-    expect change.run().exit_code == 0
+    expect run_command(command).exit_code == 0
     expect_every_loss_told_or_harmless()
   })
 }
@@ -116,11 +86,11 @@ test "after a harmless loss, the next change protects the store and the copy doe
   next: Change,
 ) with scenarios {
   set_time_limit(120s)
-  with_store(origin, () => {
-    _ = ok("seal", "4,0,1\n")
+  with_store_from(origin, () => {
+    _ = ok("seal", "5,0,1\n")
     for name, contents in files.all() {
       files.remove(name)
-      if next.run().exit_code == 0 {
+      if run_command(next.prepare()).exit_code == 0 {
         expect_every_loss_told_or_harmless()
         expect files.all().get(name) is none or files.all().get(name) == contents
       }
