@@ -39,6 +39,17 @@ fn sealed_csv(world: World) -> Text {
 fn position(stamp: Stamp) -> (Int, Int) { (stamp.power_on, stamp.tick) }
 
 const tolerances = [0, 100, 10_000, 500_000]
+const zone_names: List<Text> = ["UTC", "Australia/Hobart", "America/St_Johns"]
+
+// Draws a logger, makes its store, and runs up to `max_commands` drawn commands on that.
+fn with_history(seed: u64, max_commands: Int, scene: fn(edit World, edit Rng)) {
+  var rng = random.new(seed), world = World.draw(edit rng)
+  with_tool(() => {
+    _ = ok("init --ticks-per-second {world.ticks_per_second}")
+    for _ in 0..rng.below(max_commands + 1) { run_any_command(edit world, edit rng) }
+    scene(edit world, edit rng)
+  })
+}
 
 fn run_any_command(edit world: World, edit rng: Rng) {
   match rng.below(12) {
@@ -327,7 +338,7 @@ fn Query.draw(edit rng: Rng) -> Query {
     List.filled_by(2, _ => "2027-01-0{5 + rng.below(5)}").sorted() else panic("it has two")
   Query {
     habit: Habit.draw(edit rng),
-    zone_name: pick<Text>(edit rng, ["UTC", "Australia/Hobart", "America/St_Johns"]),
+    zone_name: pick(edit rng, zone_names),
     asked: pick<Span>(edit rng, [("", "~"), (from, "~"), ("", to), (from, to), (from, from)]),
   }
 }
@@ -488,18 +499,15 @@ fn expect_rules_kept(world: World, zone_name: Str) -> Bool {
 test "the same readings give the same answers, however they're split and ordered" (seed: u64)
     with scenarios {
   set_time_limit(120s)
-  var rng = random.new(seed), world = World.draw(edit rng)
+  with_history(seed, 0, (edit world, edit rng) => {
+    // Each reading is dealt to one or two of the downloads.
+    var downloads = List.filled(2 + rng.below(4), Download { lines: [] })
+    for index, sample in world.samples {
+      chosen = Set.of(List.filled_by(pick(edit rng, [1, 1, 2]), _ => rng.below(downloads.size)))
+      for number in chosen { downloads[number].lines.push((index, sample.depth)) }
+    }
 
-  // Each reading is dealt to one or two of the downloads.
-  var downloads = List.filled(2 + rng.below(4), Download { lines: [] })
-  for index, sample in world.samples {
-    chosen = Set.of(List.filled_by(pick(edit rng, [1, 1, 2]), _ => rng.below(downloads.size)))
-    for number in chosen { downloads[number].lines.push((index, sample.depth)) }
-  }
-
-  rng.shuffle(edit downloads)
-  with_tool(() => {
-    _ = ok("init --ticks-per-second {world.ticks_per_second}")
+    rng.shuffle(edit downloads)
     for _ in 0..3 { add_fix(edit world, edit rng) }
     for download in downloads { seal(edit world, download) }
     expect world.sealed().size == world.samples.size
@@ -515,11 +523,8 @@ test "the same readings give the same answers, however they're split and ordered
 
 test "any history of commands keeps the rules" (seed: u64) with scenarios {
   set_time_limit(120s)
-  var rng = random.new(seed), world = World.draw(edit rng)
-  zone_name = pick<Text>(edit rng, ["UTC", "Australia/Hobart", "America/St_Johns"])
-  with_tool(() => {
-    _ = ok("init --ticks-per-second {world.ticks_per_second}")
-    for _ in 0..rng.below(32) { run_any_command(edit world, edit rng) }
+  with_history(seed, 31, (edit world, edit rng) => {
+    zone_name = pick(edit rng, zone_names)
     expect_rate_in_force(world)
     _ = expect_rules_kept(world, zone_name)
     expect_no_trace(world)
@@ -532,23 +537,18 @@ test "any history of commands keeps the rules" (seed: u64) with scenarios {
 
 test "whatever the fixes, the options give the model's dives" (seed: u64) with scenarios {
   set_time_limit(120s)
-  var rng = random.new(seed), world = World.draw(edit rng)
-  habit = Habit.draw(edit rng)
-  with_tool(() => {
-    _ = ok("init --ticks-per-second {world.ticks_per_second}")
-    for _ in 0..rng.below(24) { run_any_command(edit world, edit rng) }
-    expect_dives_counted(world, habit)
-  })
+  with_history(
+    seed,
+    23,
+    (edit world, edit rng) => expect_dives_counted(world, Habit.draw(edit rng)),
+  )
 }
 
 test "any account agrees with the model, and with the truth once the fixes are right" (seed: u64)
     with scenarios {
   set_time_limit(120s)
-  var rng = random.new(seed), world = World.draw(edit rng)
-  queries = List.filled_by(4, _ => Query.draw(edit rng))
-  with_tool(() => {
-    _ = ok("init --ticks-per-second {world.ticks_per_second}")
-    for _ in 0..rng.below(24) { run_any_command(edit world, edit rng) }
+  with_history(seed, 23, (edit world, edit rng) => {
+    queries = List.filled_by(4, _ => Query.draw(edit rng))
     for query in queries { expect_account(world, query) }
 
     put_right(edit world)
@@ -558,11 +558,7 @@ test "any account agrees with the model, and with the truth once the fixes are r
 
 test "any search's surface intervals agree with the model" (seed: u64) with scenarios {
   set_time_limit(120s)
-  var rng = random.new(seed), world = World.draw(edit rng)
-  queries = List.filled_by(4, _ => Query.draw(edit rng))
-  with_tool(() => {
-    _ = ok("init --ticks-per-second {world.ticks_per_second}")
-    for _ in 0..rng.below(24) { run_any_command(edit world, edit rng) }
-    for query in queries { expect_surface_intervals(world, query) }
+  with_history(seed, 23, (edit world, edit rng) => {
+    for _ in 0..4 { expect_surface_intervals(world, Query.draw(edit rng)) }
   })
 }
