@@ -1,11 +1,13 @@
 // These tests run the real main on a simulated machine.
 import server/scenarios { CommandResult, check_all_or_nothing, check_concurrent, run_command }
+import /src/segments
 import ./end_to_end/helpers/changes { Change }
-import ./end_to_end/helpers/commands { damaged, failed, ok, set_aside_warning, with_tool }
+import ./end_to_end/helpers/commands {
+  damaged, dives_found, failed, ok, set_aside_warning, surface_column, with_tool,
+}
 import ./end_to_end/helpers/files
 import ./end_to_end/helpers/old_stores
-import ./end_to_end/helpers/stores { with_store }
-import ./segments
+import ./end_to_end/helpers/stores { seal_week, with_season, with_store, with_two_days, with_week }
 
 test "init can be repeated, but can't change a store" with scenarios {
   with_tool(() => {
@@ -334,26 +336,6 @@ test "two commands at once act as if one ran after the other" (first: Change, se
   })
 }
 
-// Four power-ons with a dive each, and fixes in the first and the third.
-fn with_season(scene: fn()) {
-  with_tool(() => {
-    _ = ok("init")
-    for power_on in 1..=4 {
-      _ = ok("seal", "{power_on},0,0\n{power_on},1000,2\n{power_on},1200,7.5\n")
-      _ = ok("seal", "{power_on},1400,3\n{power_on},2000,0\n")
-    }
-
-    _ = ok("fix 1:0 2027-01-01T22:00:00Z")
-    _ = ok("fix 1:2000 2027-01-01T22:33:30Z")
-    _ = ok("fix 3:0 2027-01-04T23:40:00Z")
-    scene()
-  })
-}
-
-fn dives_found(options: Str) -> Text {
-  ok("dives {options}").lines()[1..].map(line => line.cut(' ').0).join(" ")
-}
-
 test "dives are marked as timed, bounded or unplaced" with scenarios {
   with_season(() => {
     expect ok("dives") == """
@@ -626,33 +608,6 @@ test "the largest ticks and tolerance give times beyond the calendar, and no cra
   })
 }
 
-// A week with swell, trips up with a bag, and dives near midnight in Hobart.
-fn seal_week() {
-  _ = ok("init")
-  lines = """
-    1,0,0 1,100,3 1,160,3.5 1,200,0
-    2,0,0 2,600,5 2,900,6.5 2,930,0.2 2,960,0.7 2,990,0.1 2,1200,9 2,1400,8 2,1450,0
-    2,1701,1.5 2,1761,1.2 2,1800,0 2,56700,4 2,57000,4 2,57300,4.25 2,57600,4 2,57900,4 2,57960,0
-    2,143400,7 2,143520,7 2,143600,0
-    3,60,11 3,300,12 3,400,0 4,60,5 4,240,5.2 4,300,0 5,30,2 5,120,2.5 5,150,0 7,30,8 7,75,8
-    """
-  expect ok("seal", lines.words().map(line => "{line}\n").join(""))
-    == "sealed 36 readings, 0 already stored\n"
-}
-
-fn with_week(scene: fn()) {
-  with_tool(() => {
-    seal_week()
-    fixes = """
-      2,0,2027-01-04T08:00:20+11:00
-      4,0,2027-01-08T09:00:20+11:00
-      6,0,2027-01-08T15:00:00+11:00
-      """
-    expect ok("add-fixes", fixes) == "added 3 fixes, 0 already stored\n"
-    scene()
-  })
-}
-
 test "a search can drop swell, and join the parts of a dive" with scenarios {
   with_week(() => {
     expect ok("dives --on 2027-01-04 --zone Australia/Hobart --min-depth 1.5 --join 300") == """
@@ -790,21 +745,6 @@ test "an account can be given of a store that the first version wrote" with scen
   })
 }
 
-// Two days of diving in one power-on, with swell, and no fixes.
-fn with_two_days(scene: fn()) {
-  with_tool(() => {
-    _ = ok("init")
-    lines = """
-      1,0,0 1,600,5 1,900,6.5 1,930,0.2 1,960,0.7 1,990,0.1 1,1200,9 1,1400,8 1,1450,0
-      1,5000,4 1,5240,4.25 1,5300,0 1,5500,4 1,5600,3 1,5650,0 1,9000,0.8 1,9010,0
-      1,95000,7 1,95120,7 1,95200,0
-      """
-    expect ok("seal", lines.words().map(line => "{line}\n").join(""))
-      == "sealed 20 readings, 0 already stored\n"
-    scene()
-  })
-}
-
 test "with no fixes, a surface interval goes by the ticks" with scenarios {
   with_two_days(() => {
     expect ok("dives --surface") == """
@@ -853,14 +793,6 @@ test "a timed surface interval is corrected for drift, and follows the dives tha
       """
     expect ok("dives --surface --on 2027-01-06") == "DIVE  LENGTH  DEPTH  SURFACE  STATUS  START\n"
   })
-}
-
-// The SURFACE of each dive, with spaces between them.
-fn surface_column(options: Str = "") -> Text {
-  ok("dives --surface {options}")
-    .lines()[1..]
-    .map(line => line.cut_text(" m ").1?.trim().cut_text("  ").0 else panic("it has a depth"))
-    .join(" ")
 }
 
 test "a surface interval only spans a power loss if both dives are timed" with scenarios {

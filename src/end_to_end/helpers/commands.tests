@@ -24,3 +24,16 @@ pub fn set_aside_warning(count: Int) -> Text {
   subject: Text = if count == 1 { "1 fix is" } else { "{count} fixes are" }
   "divelog: {subject} set aside, so the times may be wrong. `fixes` tells why\n"
 }
+
+// The stamp of each dive that a search lists, with spaces between them.
+pub fn dives_found(options: Str) -> Text {
+  ok("dives {options}").lines()[1..].map(line => line.cut(' ').0).join(" ")
+}
+
+// The SURFACE of each dive, with spaces between them.
+pub fn surface_column(options: Str = "") -> Text {
+  ok("dives --surface {options}")
+    .lines()[1..]
+    .map(line => line.cut_text(" m ").1?.trim().cut_text("  ").0 else panic("it has a depth"))
+    .join(" ")
+}
