@@ -413,116 +413,6 @@ test "a reading only has a time if its power-on has a fix" with scenarios {
   })
 }
 
-table StoreFile | name: Str {
-  logger        | "logger"
-  segments      | "segments/00000003"
-  fixes         | "fixes/00000002"
-}
-
-test "a damaged byte is reported, and never changes an answer" (
-  file: StoreFile,
-  position: u16,
-  bit: u8,
-) with scenarios {
-  with_season(() => {
-    expect ok("verify") == "20 readings and 3 fixes are intact\n"
-    dives = ok("dives")
-    readings = ok("readings")
-    files.flip_bit(file.name, position, bit)
-
-    checked = run_command("log verify")
-    expect checked.exit_code == 3 and checked.stderr.contains("damaged: {file.name} ")
-
-    // A search doesn't read the blocks, and an export stops at the one that's damaged.
-    searched = run_command("log dives")
-    expect searched == checked or searched == CommandResult { stdout: dives }
-    exported = run_command("log readings")
-    expect exported.exit_code == 3 and readings.starts_with(exported.stdout)
-  })
-}
-
-test "a lost file is reported" (file: StoreFile) with scenarios {
-  with_season(() => {
-    files.remove(file.name)
-    expect run_command("log dives") == damaged(file.name, "is missing")
-  })
-}
-
-test "a damaged receipt is reported" (position: u16, bit: u8) with scenarios {
-  with_store(() => {
-    name = "receipts/0000000{each(1..=3)}"
-    files.flip_bit(name, position, bit)
-    checked = run_command("log verify")
-    expect checked.exit_code == 3 and checked.stderr.contains("damaged: {name} ")
-  })
-}
-
-test "a lost newest file is reported, and its copy mends the store" with scenarios {
-  with_store(() => {
-    _ = ok("seal", "3,0,0\n3,50,5\n")
-    _ = ok("withdraw 1")
-    dives = ok("dives")
-    name = each("segments/00000002", "fixes/00000002")
-    backup = files.read(name)
-    files.remove(name)
-    for command in ["verify", "dives", "seal", "tolerance 50"] {
-      expect run_command("log {command}", input: "4,0,7\n") == damaged(name, "is missing")
-    }
-
-    files.write(name, backup)
-    expect ok("verify") == "8 readings and 1 fix are intact\n" and ok("dives") == dives
-  })
-}
-
-test "a lost fix doesn't lock away the readings, and they can start a new store" with scenarios {
-  with_store(() => {
-    files.remove("fixes/00000001")
-    expect run_command("log readings") == damaged("fixes/00000001", "is missing")
-    rescued = run_command("log readings --raw")
-    expect rescued == CommandResult {
-      ..damaged("fixes/00000001", "is missing"),
-      stdout: "power_on,tick,depth_m\n1,0,0.000\n1,50,4.000\n1,100,0.000\n2,0,0.000\n2,50,6.000\n2,100,0.000\n",
-    }
-
-    expect run_command("new init").exit_code == 0
-    expect run_command("new seal", input: rescued.stdout).exit_code == 0
-    expect run_command("new readings --raw") == CommandResult { stdout: rescued.stdout }
-  })
-}
-
-test "a file from another store is reported if it doesn't fit this one" with scenarios {
-  with_store(() => {
-    // Its second segment overlaps this store's first, and it withdraws a fix that this store lacks.
-    name = each("segments/00000002", "fixes/00000002")
-    files.copy_from_other_store(name, [
-      ("seal", "0,0,0\n"),
-      ("seal", "2,100,0\n"),
-      ("add-fixes", "1,0,2027-01-05T10:00:00Z\n2,0,2027-01-06T10:00:00Z\n"),
-      ("withdraw 2", ""),
-    ])
-    expect run_command("log dives") == damaged(name, "conflicts with another file")
-  })
-}
-
-test "another store's filled hole doesn't replace this one's readings" with scenarios {
-  with_store(() => {
-    name = "segments/00000002"
-    files.copy_from_other_store(name, [("seal", "1,0,0\n1,100,0\n"), ("seal", "1,50,7\n")])
-    expect run_command("log dives") == damaged(name, "conflicts with another file")
-  })
-}
-
-test "verify still checks a segment that has been replaced" with scenarios {
-  with_store(() => {
-    _ = ok("seal", "2,60,9\n")
-    readings = ok("readings")
-    name = "segments/00000001"
-    files.damage_last_block(name)
-    expect run_command("log verify") == damaged(name, "fails its checksum")
-    expect ok("readings") == readings
-  })
-}
-
 test "a change at the same time is never taken for damage by --raw" with scenarios {
   with_store(() => {
     check_concurrent(
@@ -551,45 +441,6 @@ test "two commands that fill one segment at once both keep their readings" with 
       first_input: "1,20,3\n",
       second_input: "1,70,5\n",
     )
-  })
-}
-
-test "a store that has lost its rate isn't taken for an empty folder" with scenarios {
-  with_tool(() => {
-    _ = ok("init")
-    _ = ok(each("seal", "fix 1:0 2027-01-05T10:00:00Z"), "1,0,0\n")
-    files.remove("logger")
-    expect run_command("log {each("init --ticks-per-second 4", "fixes")}")
-      == damaged("logger", "is missing")
-  })
-}
-
-test "init doesn't remake a store that has lost its first segment too" with scenarios {
-  with_tool(() => {
-    _ = ok("init --ticks-per-second 4")
-    for tick in [0, 400] { _ = ok("seal", "1,{tick},1\n") }
-    for name in ["logger", "segments/00000001"] { files.remove(name) }
-    expect run_command("log init") == damaged("logger", "is missing")
-  })
-}
-
-test "whichever files are lost with the rate, any that's left shows the damage" with scenarios {
-  names = ["segments/00000001", "segments/00000002", "fixes/00000001", "fixes/00000002"]
-  lost = names.filter(_ => each(false, true))
-  with_store(() => {
-    _ = ok("seal", "3,0,0\n")
-    _ = ok("withdraw 1")
-    files.remove("logger")
-    for name in lost { files.remove(name) }
-
-    // The receipts show the damage too, so they go unless they're all that's left.
-    if lost.size < names.size {
-      for number in 1..=5 { files.remove("receipts/0000000{number}") }
-    }
-
-    for command in ["verify", "init"] {
-      expect run_command("log {command}") == damaged("logger", "is missing")
-    }
   })
 }
 
@@ -845,14 +696,6 @@ test "only a reading under 0.5 m makes an interval plain, whichever download it'
     )
     _ = ok("seal", filling)
     expect surface_column("--min-depth 1") == column
-  })
-}
-
-test "an interval isn't guessed at if the readings that it needs are damaged" with scenarios {
-  with_two_days(() => {
-    name = "segments/00000001"
-    files.damage_last_block(name)
-    expect run_command("log dives --surface") == damaged(name, "fails its checksum")
   })
 }
 

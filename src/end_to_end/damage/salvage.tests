@@ -1,10 +1,11 @@
 // Harms any of a store's files at once, and checks what `readings --raw` gets back.
 import random { Rng }
 import server/scenarios { CommandResult, main_host, run_command }
+import /src/segments
 import ../helpers/commands { damaged, failed, ok, with_tool }
 import ../helpers/files
 import ../helpers/old_stores
-import /src/segments
+import ../helpers/stores { with_store }
 import ../world { pick }
 
 // A power-on and a tick. Its depth is made from those, so a reading that strays shows.
@@ -55,6 +56,32 @@ fn Harm.apply(self, name: Str, contents: [u8], edit rng: Rng) {
   }
 }
 
+// Whether a file that's still intact shows that this one was there. No answer needs a receipt.
+fn leaves_a_trace(name: Str, names: [Text], harms: Map<Text, Harm>) -> Bool {
+  series = name.cut('/').0
+  if series == "receipts" { return false }
+
+  newest_receipt =
+    names.filter(other => other.starts_with("receipts/")).max() else panic("init leaves one")
+  name == "logger"
+    or not harms.has(newest_receipt)
+    or names.any(other => other.starts_with(series) and other > name and not harms.has(other))
+}
+
+fn with_downloads(downloads: [Str], scene: fn()) {
+  with_tool(() => {
+    _ = ok("init")
+    for download in downloads { _ = ok("seal", download) }
+    scene()
+  })
+}
+
+fn expect_salvaged(points: [Point], messages: [Str]) {
+  stderr = messages.map(message => "divelog: {message}\n").join("")
+  expect run_command("log readings --raw")
+    == CommandResult { exit_code: 3, stdout: csv(points), stderr }
+}
+
 test "whatever is harmed, every reading of an intact file comes back, and no wrong one" (seed: u64)
     with scenarios {
   set_time_limit(120s)
@@ -94,32 +121,6 @@ test "whatever is harmed, every reading of an intact file comes back, and no wro
       if harm != :lost or leaves_a_trace(name, names, harms) { expect named.has(name) }
     }
   })
-}
-
-// Whether a file that's still intact shows that this one was there. No answer needs a receipt.
-fn leaves_a_trace(name: Str, names: [Text], harms: Map<Text, Harm>) -> Bool {
-  series = name.cut('/').0
-  if series == "receipts" { return false }
-
-  newest_receipt =
-    names.filter(other => other.starts_with("receipts/")).max() else panic("init leaves one")
-  name == "logger"
-    or not harms.has(newest_receipt)
-    or names.any(other => other.starts_with(series) and other > name and not harms.has(other))
-}
-
-fn with_downloads(downloads: [Str], scene: fn()) {
-  with_tool(() => {
-    _ = ok("init")
-    for download in downloads { _ = ok("seal", download) }
-    scene()
-  })
-}
-
-fn expect_salvaged(points: [Point], messages: [Str]) {
-  stderr = messages.map(message => "divelog: {message}\n").join("")
-  expect run_command("log readings --raw")
-    == CommandResult { exit_code: 3, stdout: csv(points), stderr }
 }
 
 test "a long power-on comes back once, without the old segments or without their replacements"
@@ -205,5 +206,21 @@ test "--raw takes no other option, and needs a store" with scenarios {
     for dir in [".", "nowhere"] {
       expect run_command("{dir} readings --raw") == run_command("{dir} verify")
     }
+  })
+}
+
+test "a lost fix doesn't lock away the readings, and they can start a new store" with scenarios {
+  with_store(() => {
+    files.remove("fixes/00000001")
+    expect run_command("log readings") == damaged("fixes/00000001", "is missing")
+    rescued = run_command("log readings --raw")
+    expect rescued == CommandResult {
+      ..damaged("fixes/00000001", "is missing"),
+      stdout: "power_on,tick,depth_m\n1,0,0.000\n1,50,4.000\n1,100,0.000\n2,0,0.000\n2,50,6.000\n2,100,0.000\n",
+    }
+
+    expect run_command("new init").exit_code == 0
+    expect run_command("new seal", input: rescued.stdout).exit_code == 0
+    expect run_command("new readings --raw") == CommandResult { stdout: rescued.stdout }
   })
 }
