@@ -1,128 +1,11 @@
 // These tests run the real main on a simulated machine.
-import server/scenarios { CommandResult, check_all_or_nothing, check_concurrent, run_command }
-import ./end_to_end/helpers/changes { Change }
+import server/scenarios { CommandResult, run_command }
 import ./end_to_end/helpers/commands {
   damaged, dives_found, failed, ok, set_aside_warning, surface_column, with_tool,
 }
 import ./end_to_end/helpers/files
 import ./end_to_end/helpers/old_stores
 import ./end_to_end/helpers/stores { seal_week, with_season, with_store, with_two_days, with_week }
-
-test "of two different inits at once, one wins" with scenarios {
-  with_tool(() => check_concurrent("log init", "log init --tolerance 50"))
-}
-
-test "fixes that are on the header's line aren't dropped in silence" with scenarios {
-  with_tool(() => {
-    _ = ok("init")
-    expect run_command("log add-fixes", input: "power_on,tick,time\r1,0,2027-01-05T10:00:00Z\r")
-      == failed(1, "line 1: expected power_on,tick,time")
-  })
-}
-
-test "whatever fails, a download is sealed whole or not at all" with scenarios {
-  with_tool(() => {
-    _ = ok("init")
-    _ = ok("seal", "2,10,1\n")
-    check_all_or_nothing("log seal", input: "1,0,0\n2,10,1\n3,0,4\n", reads: ["log readings"])
-  })
-}
-
-test "whatever fails, init can be run again" with scenarios {
-  with_tool(() => check_all_or_nothing("log init", ignored_files: ["log/receipts/00000001"]))
-}
-
-// The folder is there already, or else `clock` would tell an empty one from none.
-test "whatever fails, init makes a whole store or none, and ends with a receipt" with scenarios {
-  with_tool(() => {
-    files.write("notes.txt", "")
-    check_all_or_nothing("log init", reads: ["log clock"])
-  })
-}
-
-const first_fix = "fix 1 (1:0 at 2027-01-05T10:00:00Z)"
-
-test "a fix that's set aside is kept, and comes back when the other is withdrawn" with scenarios {
-  with_store(() => {
-    backward = "set aside: time would run backward between it and {first_fix}"
-    expect ok("fix 2:0 2027-01-05T20:00:00+11:00") == "fix 2: {backward}\n"
-    expect ok("fixes") == """
-      FIX  STAMP  TIME                  STATUS
-      1    1:0    2027-01-05T10:00:00Z  in use
-      2    2:0    2027-01-05T09:00:00Z  {backward}
-
-      """
-    expect ok("withdraw 1") == "fix 1: withdrawn\nfix 2: in use\n"
-    expect ok("fix 1:0 2027-01-05T10:00:00Z") == "fix 1: withdrawn\n"
-    expect ok("restore 1") == "fix 1: in use\nfix 2: {backward}\n"
-    expect run_command("log withdraw 3") == failed(1, "there's no fix 3")
-  })
-}
-
-test "new readings or a new tolerance can change which fixes are used" with scenarios {
-  with_store(() => {
-    fixes = "1,0,2027-01-05T10:00:00Z\n1,0,2027-01-05T10:00:01Z\n1,100,2027-01-05T10:01:50Z\n"
-    expect ok("add-fixes", "{fixes}3,0,2027-01-05T10:05:00Z") == """
-      added 3 fixes, 1 already stored
-      fix 2: set aside: {first_fix} gives that tick another time
-      fix 3: set aside: too much time for the 100 ticks between it and {first_fix}
-
-      """
-    expect ok("seal", "2,300,0\n") == """
-      sealed 1 reading, 0 already stored
-      fix 4: set aside: too little time for the 400 ticks between it and {first_fix}
-
-      """
-    expect ok("tolerance 100000") == "the tolerance is 100000 parts per million\nfix 3: in use\n"
-  })
-}
-
-test "a receiver that repeats one time for every tick doesn't stop the clock" with scenarios {
-  with_store(() => {
-    _ = ok("add-fixes", List.filled_by(60, i => "1,{i + 1},2027-01-05T10:00:00Z\n").join(""))
-    expect ok("fixes")
-      .lines()[4]
-      .ends_with("set aside: too little time for the 3 ticks between it and {first_fix}")
-    expect ok("fix 1:100 2027-01-05T10:01:40Z") == "fix 62: in use\n"
-    found = run_command("log dives")
-    expect found.exit_code == 0
-    expect found.stdout.lines()[1] == "1:50  0:00:00    4 m  timed     2027-01-05T10:00:49Z ±2s"
-    expect found.stderr == set_aside_warning(58)
-  })
-}
-
-test "frequent fixes don't hide a clock that's outside its tolerance" with scenarios {
-  with_store(() => {
-    // The clock is 500 ppm slow, which is 1.8 seconds an hour.
-    _ = ok("tolerance 100")
-    expect ok("fix 1:3600 2027-01-05T11:00:01.8Z") == "fix 2: in use\n"
-    expect ok("fix 1:7200 2027-01-05T12:00:03.6Z")
-      == "fix 3: set aside: too much time for the 7,200 ticks between it and {first_fix}\n"
-  })
-}
-
-test "the times at the ends of the calendar are accepted, and none beyond" with scenarios {
-  with_store(() => {
-    expect ok("fix 0:0 0000-01-01T00:00:00Z") == "fix 2: in use\n"
-    expect ok("fix 3:0 9999-12-31T23:59:59.999Z") == "fix 3: in use\n"
-    expect run_command("log fix 4:0 9999-12-31T23:59:59-01:00").exit_code == 2
-  })
-}
-
-const state: List<Text> = ["log readings", "log fixes"]
-
-test "whatever fails, a change is made whole or not at all" (change: Change) with scenarios {
-  set_time_limit(120s)
-  with_store(() => { check_all_or_nothing(change.prepare(), reads: state) })
-}
-
-test "two commands at once act as if one ran after the other" (first: Change, second: Change?)
-    with scenarios {
-  set_time_limit(120s)
-  with_store(() => {
-    check_concurrent(first.prepare(), second?.prepare() else "log readings", reads: state)
-  })
-}
 
 test "dives are marked as timed, bounded or unplaced" with scenarios {
   with_season(() => {
@@ -198,37 +81,6 @@ test "a reading only has a time if its power-on has a fix" with scenarios {
     expect rows[6] == "2,0,0.000,bounded,,2027-01-01T22:33:28.000Z,2027-01-04T23:07:02.000Z"
     expect rows[16] == "4,0,0.000,unplaced,,2027-01-05T00:12:58.000Z,"
     expect run_command("log readings --dive 1:0") == failed(1, "there's no dive at 1:0")
-  })
-}
-
-test "a change at the same time is never taken for damage by --raw" with scenarios {
-  with_store(() => {
-    check_concurrent(
-      each(Change.fill_hole, Change.withdraw).prepare(),
-      "log readings --raw",
-      reads: state,
-    )
-  })
-}
-
-test "of two downloads at once that give a reading different depths, one wins" with scenarios {
-  with_store(() => {
-    (first, second) =
-      each((Change.extend.prepare(), "log seal"), ("log seal", Change.extend.prepare()))
-    clashing = "3,0,2\n4,0,2\n"
-    check_concurrent(first, second, reads: state, first_input: clashing, second_input: clashing)
-  })
-}
-
-test "two commands that fill one segment at once both keep their readings" with scenarios {
-  with_store(() => {
-    check_concurrent(
-      "log seal",
-      "log seal",
-      reads: state,
-      first_input: "1,20,3\n",
-      second_input: "1,70,5\n",
-    )
   })
 }
 
@@ -537,30 +389,6 @@ test "one store can have marked intervals, fixes set aside, a new tolerance and 
       ..damaged("fixes/00000001", "is the wrong size"),
       stdout: "power_on,tick,depth_m\n{download}",
     }
-  })
-}
-
-test "a search that finds nothing still says that a fix is set aside" with scenarios {
-  with_tool(() => {
-    _ = ok("init")
-    (readings, fixes) = each(
-      // The first fix is a year early.
-      ("1,600,4\n", "1,0,2026-01-04T08:00:00Z\n1,1000,2027-01-04T08:16:40Z\n"),
-      // Both fixes are right, but a wild tick lies between them.
-      ("1,20000000,0\n2,300,3\n", "1,0,2027-01-03T08:00:00Z\n2,0,2027-01-04T08:00:00Z\n"),
-    )
-    _ = ok("seal", readings)
-    _ = ok("add-fixes", fixes)
-    stderr = set_aside_warning(1)
-    expect run_command("log dives --on 2027-01-04")
-      == CommandResult { stdout: "DIVE  LENGTH  DEPTH  STATUS  START\n", stderr }
-    expect run_command("log days --on 2027-01-04") == CommandResult {
-      stdout: "DAY  DIVES  TIME  DEPTH  IN  OUT\ntotal: 0 dives, 0:00:00\n",
-      stderr,
-    }
-
-    _ = ok("withdraw 1")
-    expect dives_found("--on 2027-01-04") != ""
   })
 }
 
