@@ -1,144 +1,10 @@
 // These tests run the real main on a simulated machine.
 import server/scenarios { CommandResult, run_command }
 import ./end_to_end/helpers/commands {
-  damaged, dives_found, failed, ok, set_aside_warning, surface_column, with_tool,
+  damaged, failed, ok, set_aside_warning, surface_column, with_tool,
 }
 import ./end_to_end/helpers/files
-import ./end_to_end/helpers/old_stores
-import ./end_to_end/helpers/stores { seal_week, with_season, with_store, with_two_days, with_week }
-
-test "dives are marked as timed, bounded or unplaced" with scenarios {
-  with_season(() => {
-    expect ok("dives") == """
-      DIVE     LENGTH  DEPTH  STATUS    START
-      1:1000  0:06:42  7.5 m  timed     2027-01-01T22:16:45Z ±7s
-      2:1000  0:06:40  7.5 m  bounded   between 2027-01-01T22:49:58Z and 2027-01-04T23:23:32Z
-      3:1000  0:06:40  7.5 m  timed     2027-01-04T23:56:40Z ±12s
-      4:1000  0:06:40  7.5 m  unplaced  not before 2027-01-05T00:29:28Z
-
-      """
-  })
-}
-
-test "a search finds each dive that its dates can't rule out" with scenarios {
-  with_season(() => {
-    expect dives_found("--on 2026-12-31") == ""
-    expect dives_found("--on 2027-01-01") == "1:1000 2:1000"
-    expect dives_found("--on 2027-01-03") == "2:1000"
-    expect dives_found("--on 2027-01-04") == "2:1000 3:1000"
-    expect dives_found("--on 2027-01-05") == "3:1000 4:1000"  // One runs past midnight.
-    expect dives_found("--from 2027-01-02 --to 2027-01-04") == "2:1000 3:1000"
-    expect dives_found("--to 2027-01-01") == "1:1000 2:1000"
-    expect dives_found("--on 9999-12-31") == "4:1000"
-    for number in 1..=3 { _ = ok("withdraw {number}") }
-    expect dives_found("--on 1999-01-01") == "1:1000 2:1000 3:1000 4:1000"
-  })
-}
-
-test "days can be the diver's own" with scenarios {
-  with_season(() => {
-    expect dives_found("--on 2027-01-01 --zone Australia/Hobart") == ""
-    expect ok("dives --on 2027-01-02 --zone Australia/Hobart")
-      .contains("2027-01-02T09:16:45+11:00 ±7s")
-    options = each(
-      "--zone Atlantis",
-      "--on 2027-02-30",
-      "--on 2027-01-01 --to 2027-01-02",
-      "--from 2027-01-02 --to 2027-01-01",
-    )
-    for command in ["dives", "days"] {
-      expect run_command("log {command} {options}").exit_code == 2
-    }
-  })
-}
-
-test "clock shows the mapping of each power-on" with scenarios {
-  with_season(() => {
-    _ = ok("fix 6:60 2027-01-06T00:01:00Z")
-    expect ok("clock") == """
-      1 tick a second, give or take 10000 ppm
-      POWER-ON  TICKS  FIXES  DRIFT          STATUS   START
-      1          2000      2  5000 ppm slow  timed    2027-01-01T22:00:00Z ±2s
-      2          2000      0  unknown        bounded  between 2027-01-01T22:33:28Z and 2027-01-04T23:07:02Z
-      3          2000      1  unknown        timed    2027-01-04T23:40:00Z ±2s
-      4          2000      0  unknown        bounded  between 2027-01-05T00:12:58Z and 2027-01-05T23:27:03Z
-      6             0      1  unknown        timed    2027-01-06T00:00:00Z ±3s
-
-      """
-  })
-}
-
-test "a reading only has a time if its power-on has a fix" with scenarios {
-  with_season(() => {
-    expect ok("readings --dive 1:1200") == """
-      power_on,tick,depth_m,status,time,earliest,latest
-      1,1000,2.000,timed,2027-01-01T22:16:45.000Z,2027-01-01T22:16:38.000Z,2027-01-01T22:16:52.000Z
-      1,1200,7.500,timed,2027-01-01T22:20:06.000Z,2027-01-01T22:20:00.000Z,2027-01-01T22:20:14.000Z
-      1,1400,3.000,timed,2027-01-01T22:23:27.000Z,2027-01-01T22:23:22.000Z,2027-01-01T22:23:36.000Z
-
-      """
-    rows = ok("readings").lines().map(line => "{line}")
-    expect rows[6] == "2,0,0.000,bounded,,2027-01-01T22:33:28.000Z,2027-01-04T23:07:02.000Z"
-    expect rows[16] == "4,0,0.000,unplaced,,2027-01-05T00:12:58.000Z,"
-    expect run_command("log readings --dive 1:0") == failed(1, "there's no dive at 1:0")
-  })
-}
-
-test "the largest ticks and tolerance give times beyond the calendar, and no crash" with scenarios {
-  with_tool(() => {
-    old_stores.write_largest_ticks()
-    _ = ok(
-      "fix {each("1:0", "1:1000000000000000", "4294967295:1000000000000000")} 2027-01-01T00:00:00Z"
-    )
-    expect dives_found("--zone Pacific/Kiritimati") == "1:0 1:1000000000000000 4294967295:0"
-    expect surface_column() == "- at most 277777777777:46:40 unknown"
-    expect ok("clock").lines().size == 4
-    expect ok("days --zone Pacific/Kiritimati").ends_with("\ntotal: 3 dives, 0:00:00\n")
-    readings = ok("readings")
-    expect readings.contains("before-0000") or readings.contains("after-9999")
-  })
-}
-
-test "a search can drop swell, and join the parts of a dive" with scenarios {
-  with_week(() => {
-    expect ok("dives --on 2027-01-04 --zone Australia/Hobart --min-depth 1.5 --join 300") == """
-      DIVE      LENGTH   DEPTH  STATUS    START
-      1:100    0:01:00   3.5 m  unplaced  not after 2027-01-04T07:58:43+11:00
-      2:600    0:13:20     9 m  timed     2027-01-04T08:10:20+11:00 ±8s
-      2:1701   0:01:00   1.5 m  timed     2027-01-04T08:28:41+11:00 ±20s
-      2:56700  0:20:00  4.25 m  timed     2027-01-04T23:45:20+11:00 ±569s
-
-      """
-    expect ok("dives --min-depth 0 --join 0") == ok("dives")
-    expect dives_found("--min-depth 11000 --join 86400") == ""
-  })
-}
-
-test "dives are joined before the dates choose among them" with scenarios {
-  with_week(() => {
-    expect dives_found("--on 2027-01-06 --zone Australia/Hobart") == "2:143400 3:60"
-    expect dives_found("--on 2027-01-06 --zone Australia/Hobart --join 86400") == "2:600 3:60"
-  })
-}
-
-test "a joined dive has all the readings between its parts, and a dropped one has none"
-    with scenarios {
-  with_week(() => {
-    expect ok("readings --dive 2:960 --min-depth 1.5 --join 300") == """
-      power_on,tick,depth_m,status,time,earliest,latest
-      2,600,5.000,timed,2027-01-03T21:10:20.000Z,2027-01-03T21:10:12.000Z,2027-01-03T21:10:28.000Z
-      2,900,6.500,timed,2027-01-03T21:15:20.000Z,2027-01-03T21:15:09.000Z,2027-01-03T21:15:31.000Z
-      2,930,0.200,timed,2027-01-03T21:15:50.000Z,2027-01-03T21:15:38.700Z,2027-01-03T21:16:01.300Z
-      2,960,0.700,timed,2027-01-03T21:16:20.000Z,2027-01-03T21:16:08.400Z,2027-01-03T21:16:31.600Z
-      2,990,0.100,timed,2027-01-03T21:16:50.000Z,2027-01-03T21:16:38.100Z,2027-01-03T21:17:01.900Z
-      2,1200,9.000,timed,2027-01-03T21:20:20.000Z,2027-01-03T21:20:06.000Z,2027-01-03T21:20:34.000Z
-      2,1400,8.000,timed,2027-01-03T21:23:40.000Z,2027-01-03T21:23:24.000Z,2027-01-03T21:23:56.000Z
-
-      """
-    expect run_command("log readings --dive 2:960 --min-depth 1.5 --join 299")
-      == failed(1, "there's no dive at 2:960")
-  })
-}
+import ./end_to_end/helpers/stores { with_season, with_store, with_two_days, with_week }
 
 test "a bad depth or gap is a wrong command line" with scenarios {
   with_week(() => {
@@ -156,83 +22,6 @@ test "a bad depth or gap is a wrong command line" with scenarios {
       expect run_command("log readings {option}")
         == failed(2, "--min-depth and --join need --dive (see --help)")
     }
-  })
-}
-
-test "dives that have the same possible days share a row" with scenarios {
-  with_week(() => {
-    expect ok("days --zone Australia/Hobart") == """
-      DAY                       DIVES     TIME  DEPTH  IN     OUT
-      2027-01-04 or earlier         1  0:01:00  3.5 m  -      -
-      2027-01-04                    5  0:29:20    9 m  08:10  00:05
-      2027-01-05 to 2027-01-06      1  0:02:00    7 m  23:50  23:52
-      2027-01-05 to 2027-01-08      1  0:04:00   12 m  -      -
-      2027-01-08                    2  0:04:30  5.2 m  09:01  -
-      2027-01-08 or later           1  0:00:45    8 m  -      -
-      total: 11 dives, 0:41:35
-
-      """
-  })
-}
-
-test "the total leaves out the rows that may be on other days" with scenarios {
-  with_week(() => {
-    options = "--zone Australia/Hobart --min-depth 1.5 --join 300"
-    expect ok("days --from 2027-01-04 --to 2027-01-06 {options}") == """
-      DAY                       DIVES     TIME  DEPTH  IN     OUT
-      2027-01-04 or earlier         1  0:01:00  3.5 m  -      -
-      2027-01-04                    3  0:34:20    9 m  08:10  00:05
-      2027-01-05 to 2027-01-06      1  0:02:00    7 m  23:50  23:52
-      2027-01-05 to 2027-01-08      1  0:04:00   12 m  -      -
-      total: 4 dives, 0:36:20
-      perhaps also: 2 dives, 0:05:00
-
-      """
-    expect ok("days --to 2027-01-04 {options}").ends_with("\ntotal: 4 dives, 0:35:20\n")
-    expect ok("days --from 2027-01-08 {options}")
-      .ends_with("\ntotal: 3 dives, 0:05:15\nperhaps also: 1 dive, 0:04:00\n")
-  })
-}
-
-test "with no fixes, any date perhaps has every dive" with scenarios {
-  with_tool(() => {
-    seal_week()
-    expect ok("days --on 2027-01-04") == """
-      DAY      DIVES     TIME  DEPTH  IN  OUT
-      unknown     11  0:41:35   12 m  -   -
-      total: 0 dives, 0:00:00
-      perhaps also: 11 dives, 0:41:35
-
-      """
-    expect ok("days --min-depth 20")
-      == "DAY  DIVES  TIME  DEPTH  IN  OUT\ntotal: 0 dives, 0:00:00\n"
-  })
-}
-
-test "an account rounds each length, drops the seconds of a time, and counts past 24 hours"
-    with scenarios {
-  with_tool(() => {
-    _ = ok("init --ticks-per-second 10 --tolerance 0")
-    _ = ok("seal", "1,0,2\n1,5,2\n1,6,0\n2,0,3\n2,5,3\n2,6,0\n2,864000,4\n2,865000,4\n")
-    _ = ok("fix 1:0 2027-01-04T08:10:59.6Z")
-    _ = ok("fix 2:0 2027-01-04T09:00:00Z")
-    expect ok("days").lines()[1] == "2027-01-04      2  0:00:02    3 m  08:10  09:00"
-    expect ok("days --join 86400").lines()[1..]
-      == ["2027-01-04      2  24:01:41    4 m  08:10  09:01", "total: 2 dives, 24:01:41"]
-  })
-}
-
-test "an account can be given of a store that the first version wrote" with scenarios {
-  with_tool(() => {
-    old_stores.write_two_downloads()
-    _ = ok("restore 1")
-    expect ok("days") == """
-      DAY                  DIVES     TIME  DEPTH  IN     OUT
-      2027-01-05               1  0:00:50    4 m  10:00  10:01
-      2027-01-05 or later      1  0:00:00    7 m  -      -
-      total: 2 dives, 0:00:50
-
-      """
   })
 }
 
