@@ -64,6 +64,25 @@ test "frequent fixes don't hide a clock that's outside its tolerance" with scena
   })
 }
 
+test "a wrong fix that arrives first outweighs any number of right ones" with scenarios {
+  with_tool(() => {
+    _ = ok("init")
+    _ = ok("seal", "1,0,0\n1,10,12\n1,3600,0\n")
+    fixes = "1,0,2026-01-04T08:00:00Z\n1,1000,2027-01-04T08:16:40Z\n1,2000,2027-01-04T08:33:20Z\n"
+    expect ok("add-fixes", fixes) == """
+      added 3 fixes, 0 already stored
+      fix 2: set aside: too much time for the 1,000 ticks between it and fix 1 (1:0 at 2026-01-04T08:00:00Z)
+      fix 3: set aside: too much time for the 2,000 ticks between it and fix 1 (1:0 at 2026-01-04T08:00:00Z)
+
+      """
+    expect ok("dives --surface", stderr: set_aside_warning(2))
+      .ends_with(" timed   2026-01-04T08:00:10Z ±3s\n")
+
+    // They're still set aside, so they aren't told of again.
+    expect ok("tolerance 50") == "the tolerance is 50 parts per million\n"
+  })
+}
+
 test "a search that finds nothing still says that a fix is set aside" with scenarios {
   with_tool(() => {
     _ = ok("init")

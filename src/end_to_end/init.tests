@@ -1,6 +1,7 @@
 // Making a store, and repeating `init` on one.
 import server/scenarios { run_command }
 import ./helpers/commands { failed, ok, with_tool }
+import ./helpers/stores { with_store }
 
 test "init can be repeated, but can't change a store" with scenarios {
   with_tool(() => {
@@ -12,8 +13,7 @@ test "init can be repeated, but can't change a store" with scenarios {
 }
 
 test "a repeated init goes by the tolerance that's now in force" with scenarios {
-  with_tool(() => {
-    _ = ok("init")
+  with_store(() => {
     _ = ok("tolerance 50")
     expect ok("init --tolerance 50") == ""
     expect run_command("log init")

@@ -1,7 +1,7 @@
 // The intervals that `dives --surface` shows.
 import server/scenarios
 import ./helpers/commands { ok, surface_column, with_tool }
-import ./helpers/stores { with_season, with_two_days }
+import ./helpers/stores { download_of, with_season, with_two_days }
 
 test "with no fixes, a surface interval goes by the ticks" with scenarios {
   with_two_days(() => {
@@ -82,6 +82,27 @@ test "missing readings aren't shown as rest" with scenarios {
       DIVE    LENGTH  DEPTH          SURFACE  STATUS    START
       1:10   0:04:50   12 m                -  unplaced  unknown
       1:900  0:05:00   12 m  at most 0:10:00  unplaced  unknown
+
+      """
+  })
+}
+
+test "plain and marked intervals can share a table" with scenarios {
+  with_tool(() => {
+    _ = ok("init")
+    lines = """
+      1,0,0 1,10,12 1,300,12 1,900,12 1,1200,12 1,1230,0.2
+      1,2000,5 1,2100,5 1,2500,0.5 1,3000,0.499 1,3600,6.25
+      """
+    expect ok("seal", download_of(lines)) == "sealed 11 readings, 0 already stored\n"
+    _ = ok("fix 1:0 2026-01-04T08:00:00Z")
+    expect ok("dives --surface") == """
+      DIVE     LENGTH   DEPTH          SURFACE  STATUS  START
+      1:10    0:04:50    12 m                -  timed   2026-01-04T08:00:10Z ±3s
+      1:900   0:05:00    12 m  at most 0:10:00  timed   2026-01-04T08:15:00Z ±11s
+      1:2000  0:01:40     5 m          0:13:20  timed   2026-01-04T08:33:20Z ±22s
+      1:2500  0:00:00   0.5 m  at most 0:06:40  timed   2026-01-04T08:41:40Z ±27s
+      1:3600  0:00:00  6.25 m          0:18:20  timed   2026-01-04T09:00:00Z ±38s
 
       """
   })

@@ -150,6 +150,16 @@ test "a damaged block only loses its own readings" with scenarios {
   })
 }
 
+test "junk in place of a fix loses no reading" with scenarios {
+  points: List<Point> = [(1, 0), (1, 10), (1, 300)]
+  with_downloads([csv(points)], () => {
+    _ = ok("fix 1:0 2026-01-04T08:00:00Z")
+    _ = ok("tolerance 50")
+    files.write("fixes/00000001", "junk")
+    expect_salvaged(points, ["the store is damaged: fixes/00000001 is the wrong size"])
+  })
+}
+
 test "a lost folder or a stray file doesn't stop it" with scenarios {
   with_downloads([csv([(1, 0)])], () => {
     main_host().edit_disk(disk => { _ = disk.folders.swap_remove("log/fixes") })
