@@ -1,7 +1,7 @@
 // Adding, withdrawing and restoring fixes, and which are set aside.
 import server/scenarios { CommandResult, run_command }
 import ./helpers/commands { dives_found, failed, ok, set_aside_warning, with_tool }
-import ./helpers/stores { with_store }
+import ./helpers/stores { kept_out_by_first_fix, with_store, with_wrong_first_fix }
 
 const first_fix = "fix 1 (1:0 at 2027-01-05T10:00:00Z)"
 
@@ -19,6 +19,23 @@ test "a fix that's set aside is kept, and comes back when the other is withdrawn
     expect ok("fix 1:0 2027-01-05T10:00:00Z") == "fix 1: withdrawn\n"
     expect ok("restore 1") == "fix 1: in use\nfix 2: {backward}\n"
     expect run_command("log withdraw 3") == failed(1, "there's no fix 3")
+  })
+}
+
+test "withdrawing one fix can bring back several, and restoring it sets them aside again"
+    with scenarios {
+  with_wrong_first_fix(() => {
+    expect ok("withdraw 1") == "fix 1: withdrawn\nfix 2: in use\nfix 3: in use\nfix 4: in use\n"
+    expect ok("fixes") == """
+      FIX  STAMP    TIME                  STATUS
+      1    3:0      2027-01-02T22:00:00Z  withdrawn
+      2    1:0      2027-01-03T21:00:00Z  in use
+      3    1:40000  2027-01-03T23:46:45Z  in use
+      4    3:400    2027-01-04T22:01:40Z  in use
+
+      """
+    expect ok("restore 1") == "fix 1: in use\n{kept_out_by_first_fix}"
+    expect ok("verify") == "10 readings and 4 fixes are intact\n"
   })
 }
 

@@ -2,7 +2,7 @@
 import server/scenarios { run_command }
 import ./helpers/commands { dives_found, failed, ok, surface_column, with_tool }
 import ./helpers/old_stores
-import ./helpers/stores { with_season }
+import ./helpers/stores { with_season, with_wrong_first_fix }
 
 test "dives are marked as timed, bounded or unplaced" with scenarios {
   with_season(() => {
@@ -60,6 +60,21 @@ test "clock shows the mapping of each power-on" with scenarios {
       3          2000      1  unknown        timed    2027-01-04T23:40:00Z ±2s
       4          2000      0  unknown        bounded  between 2027-01-05T00:12:58Z and 2027-01-05T23:27:03Z
       6             0      1  unknown        timed    2027-01-06T00:00:00Z ±3s
+
+      """
+  })
+}
+
+test "clock goes by the store's rate and tolerance, in the diver's zone" with scenarios {
+  with_wrong_first_fix(() => {
+    _ = ok("withdraw 1")
+    expect ok("clock --zone Australia/Hobart") == """
+      4 ticks a second, give or take 1000 ppm
+      POWER-ON  TICKS  FIXES  DRIFT         STATUS    START
+      1          4000      2  500 ppm slow  timed     2027-01-04T08:00:00+11:00 ±2s
+      2          2000      0  unknown       bounded   between 2027-01-04T10:46:43+11:00 and 2027-01-05T08:51:43+11:00
+      3           400      1  unknown       timed     2027-01-05T09:00:00+11:00 ±3s
+      4           100      0  unknown       unplaced  not before 2027-01-05T09:01:38+11:00
 
       """
   })

@@ -1,4 +1,5 @@
 // Stores that the tests of several subjects start from.
+import server/scenarios
 import ./commands { ok, with_tool }
 import ./old_stores
 
@@ -81,6 +82,40 @@ pub fn with_two_days(scene: fn()) {
       1,95000,7 1,95120,7 1,95200,0
       """
     expect ok("seal", download_of(lines)) == "sealed 20 readings, 0 already stored\n"
+    scene()
+  })
+}
+
+pub const kept_out_by_first_fix = """
+  fix 2: set aside: time would run backward between it and fix 1 (3:0 at 2027-01-02T22:00:00Z)
+  fix 3: set aside: time would run backward between it and fix 1 (3:0 at 2027-01-02T22:00:00Z)
+  fix 4: set aside: too much time for the 400 ticks between it and fix 1 (3:0 at 2027-01-02T22:00:00Z)
+
+  """
+
+// Four ticks a second, and four fixes. The first is two days early, so the others are set aside.
+pub fn with_wrong_first_fix(scene: fn()) {
+  with_tool(() => {
+    expect ok("init --ticks-per-second 4 --tolerance 1000") == ""
+    readings = """
+      power_on,tick,depth_m
+      1,0,0 1,400,3.5 1,1600,6 1,4000,0 2,0,0 2,800,7.25 2,2000,0 3,40,2 3,400,0 4,100,5
+      """
+    scenarios.write_file("readings.csv", download_of(readings))
+    expect ok("seal readings.csv") == "sealed 10 readings, 0 already stored\n"
+    scenarios.write_file(
+      "fixes.csv",
+      """
+        power_on,tick,time
+        3,0,2027-01-03T09:00:00+11:00
+        1,0,2027-01-04T08:00:00+11:00
+        1,40000,2027-01-04T10:46:45+11:00
+        3,400,2027-01-05T09:01:40+11:00
+        1,0,2027-01-03T21:00:00Z
+
+        """,
+    )
+    expect ok("add-fixes fixes.csv") == "added 4 fixes, 1 already stored\n{kept_out_by_first_fix}"
     scene()
   })
 }
