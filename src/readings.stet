@@ -55,7 +55,7 @@ pub fn merge(saved: [Reading], unsealed: [Reading]) -> List<Reading> {
     every i in 0..j { not result[j].stamp.is_before(result[i].stamp) }
   }
 
-  (saved + unsealed).sorted_by(reading => (reading.stamp.power_on, reading.stamp.tick))
+  (saved + unsealed).sorted_by(reading => reading.stamp.order())
 }
 
 spec fn are_in_order(readings: [Reading]) -> Bool {

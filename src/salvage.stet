@@ -50,7 +50,7 @@ pub fn Salvage.open(dir: Path) -> Salvage {
     segments.append(store.segments_in(folder, number))
   })
 
-  segments.sort_by(stored => (stored.segment.first.power_on, stored.segment.first.tick))
+  segments.sort_by(stored => stored.segment.first.order())
   Salvage { folder, segments, faults }
 }
 
@@ -85,9 +85,7 @@ pub fn Salvage.each_reading(edit self, handle: fn(Reading) fails io.Error) {
     readings =
       attempt(edit @faults, () => stored.read_from(sealed.open(@folder, stored.file()))) else []
     waiting.append(readings.map(reading => Held { reading, file_number: stored.file_number }))
-    waiting.sort_by(
-      held => (held.reading.stamp.power_on, held.reading.stamp.tick, held.reading.depth)
-    )
+    waiting.sort_by(held => (held.reading.stamp.order(), held.reading.depth))
     waiting.dedup_by(held => held.reading)
 
     // No later segment has a reading before the next one's first.

@@ -30,10 +30,13 @@ pub fn Stamp.parse(power_on: [u8], tick: [u8]) -> Stamp? {
   }
 }
 
+// The logger's order, as a key to sort by.
+pub fn Stamp.order(self) -> (PowerOn, Tick) { (@power_on, @tick) }
+
 pub fn Stamp.is_before(self, other: Stamp) -> Bool {
   claim result == ((@power_on, @tick) < (other.power_on, other.tick))
 
-  @power_on < other.power_on or (@power_on == other.power_on and @tick < other.tick)
+  @order() < other.order()
 }
 
 test "a stamp reads back from its text" (stamp: Stamp) { expect Stamp.read("{stamp}") == stamp }

@@ -149,7 +149,7 @@ fn Store.load_segments(edit self) {
 
   @segment_files = last_number
   if not replacing_files.is_empty() { @retire(replacing_files) }
-  @segments.sort_by(stored => (stored.segment.first.power_on, stored.segment.first.tick))
+  @segments.sort_by(stored => stored.segment.first.order())
   for index in 1..@segments.size {
     if not @segments[index - 1].segment.last.is_before(@segments[index].segment.first) {
       fail sealed.damaged(@segments[index].file(), :conflict)
@@ -246,7 +246,7 @@ pub fn Store.surfacings(self) -> List<Stamp> {
     }
   }
 
-  stamps.sorted_by(stamp => (stamp.power_on, stamp.tick))
+  stamps.sorted_by(stamp => stamp.order())
 }
 
 pub fn Store.readings_in(self, stored: Stored) -> List<Reading> {
@@ -285,7 +285,7 @@ pub fn Store.seal(edit self, readings: [Reading]) -> Int {
 
   // This fails if the store would have too many ticks to be read again.
   ends = @segments.map(stored => stored.segment.last) + index.segments.map(segment => segment.last)
-  _ = Odometer(ends.sorted_by(stamp => (stamp.power_on, stamp.tick)))
+  _ = Odometer(ends.sorted_by(stamp => stamp.order()))
 
   sealed.save(@folder, sealed.name_in(segment_series, @segment_files + 1), index, body)
   @load_segments()
