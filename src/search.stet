@@ -2,6 +2,7 @@
 import time
 import zone { LocalTime, Zone }
 import ./dives { Dive, are_in_order }
+import ./elapsed { PlacedStamp }
 import ./placement { Placement }
 import ./rates { Rate }
 import ./timeline { Timeline }
@@ -43,10 +44,13 @@ pub fn PlacedDive.of(dive: Dive, timeline: Timeline) -> PlacedDive {
   PlacedDive { dive, start: timeline.place(dive.first), end: timeline.place(dive.last) }
 }
 
-// In milliseconds. It's corrected for drift if the dive is timed.
+pub fn PlacedDive.first(self) -> PlacedStamp { PlacedStamp { stamp: @dive.first, placed: @start } }
+
+pub fn PlacedDive.last(self) -> PlacedStamp { PlacedStamp { stamp: @dive.last, placed: @end } }
+
+// In milliseconds.
 pub fn PlacedDive.length(self, rate: Rate) -> Int {
-  if (@start.time(), @end.time()) is (some(start), some(end)) { return end - start }
-  rate.elapsed(@dive.last.tick - @dive.first.tick)
+  elapsed.between(@first(), @last(), rate) else panic("a dive is in one power-on")
 }
 
 // A dive is only left out if its limits rule the period out, so one with no limits is always found.

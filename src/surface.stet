@@ -2,6 +2,7 @@
 part proofs/surface
 
 import ./dives { Dive, are_in_order }
+import ./elapsed
 import ./rates { Rate }
 import ./search { PlacedDive }
 import ./stamps { Stamp }
@@ -46,7 +47,7 @@ fn dive_before(dive: Dive, dives: [Dive]) -> Dive? {
 }
 
 fn between(earlier: PlacedDive, later: PlacedDive, surfacings: [Stamp], rate: Rate) -> Interval {
-  ms = time_between(earlier, later, rate) else return :unknown
+  ms = elapsed.between(earlier.last(), later.first(), rate) else return :unknown
   has_surfaced = any_between(surfacings, earlier.dive.last, later.dive.first)
   if has_surfaced { :lasted(ms) } else { :at_most(ms) }
 }
@@ -54,12 +55,4 @@ fn between(earlier: PlacedDive, later: PlacedDive, surfacings: [Stamp], rate: Ra
 fn any_between(stamps: [Stamp], from: Stamp, to: Stamp) -> Bool {
   next = stamps.get(stamps.partition_point(stamp => not from.is_before(stamp)))
   next is some(stamp) and stamp.is_before(to)
-}
-
-fn time_between(earlier: PlacedDive, later: PlacedDive, rate: Rate) -> Int? {
-  if (earlier.end.time(), later.start.time()) is (some(end), some(start)) { return start - end }
-
-  // No ticks count the time that the logger lay dead.
-  if earlier.dive.last.power_on != later.dive.first.power_on { return none }
-  Int(rate.elapsed(later.dive.first.tick - earlier.dive.last.tick))
 }
