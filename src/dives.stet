@@ -4,9 +4,12 @@ import ./rates { TicksPerSecond }
 import ./readings { Depth, Reading }
 import ./stamps { Stamp }
 
-// Each segment stores its dives, so a change to these would only apply to new segments.
-const min_depth: Depth = 0.5
+// Each segment stores its dives, so a change to these would only apply to new segments. The diver's
+// own options are applied afterward, in counting.stet.
+const under_water_from: Depth = 0.5
 const max_silence_seconds = 300
+
+pub fn is_shallow(reading: Reading) -> Bool { reading.depth < under_water_from }
 
 // The stamps are those of its first and last readings under water.
 pub data Dive { first: Stamp, last: Stamp, max_depth: Depth }
@@ -24,7 +27,7 @@ pub type Finder {
 pub fn Finder.new(ticks_per_second: TicksPerSecond) -> Finder { Finder { ticks_per_second } }
 
 pub fn Finder.add_reading(edit self, reading: Reading) {
-  is_deep = reading.depth >= min_depth
+  is_deep = not is_shallow(reading)
   if is_deep {
     @add(Dive { first: reading.stamp, last: reading.stamp, max_depth: reading.depth })
   }
@@ -58,27 +61,6 @@ pub fn find(readings: [Reading], ticks_per_second: TicksPerSecond) -> List<Dive>
   var finder = Finder(ticks_per_second)
   for reading in readings { finder.add_reading(reading) }
   finder.dives
-}
-
-// The stamp of the first in each run of shallow readings. Those are enough to tell whether the
-// diver came up between two dives.
-pub fn surfacings(readings: [Reading]) -> List<Stamp> {
-  claim every stamp in result {
-    any reading in readings { reading.stamp == stamp and reading.depth < 0.5 }
-  }
-
-  claim every i in 1..readings.size {
-    if readings[i - 1].depth >= 0.5 and readings[i].depth < 0.5 { result.has(readings[i].stamp) }
-  }
-
-  var stamps = List<Stamp>(), was_shallow = false
-  for reading in readings {
-    is_shallow = reading.depth < min_depth
-    if is_shallow and not was_shallow { stamps.push(reading.stamp) }
-    was_shallow = is_shallow
-  }
-
-  stamps
 }
 
 // Makes one dive of this and a later one in its power-on.

@@ -216,7 +216,7 @@ fn print_dives(dir: Path, wanted: Search, columns: Columns) {
   (dives, timeline) = (log.dives(wanted.counting()), timeline_with_warning(log))
   found = search.dives_in(period, dives, timeline)
   intervals = if columns.surface {
-    some(surface.intervals(found, dives, log.surfacings(), timeline))
+    some(surface.intervals(found, dives, log.shallows(), timeline))
   } else {
     none
   }

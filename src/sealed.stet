@@ -4,7 +4,7 @@
 //   8 bytes  the head's size, least significant byte first
 //   8 bytes  the body's size
 //   4 bytes  the CRC-32 of the file's name in the store, the 24 bytes above and the head
-//   head     one value, which every command reads
+//   head     one value, which is read and checked whole
 //   body     blocks that the head lists and has checksums for, which are only read when needed
 import bytes { Anywhere, Bytes }
 import crc

@@ -9,7 +9,8 @@ import ./stamps { Stamp, Tick }
 // Longer runs are split, so that looking at one dive reads little else.
 pub const max_readings = 16_384
 
-// All that a search needs to know of a segment. Its readings are in a block of `size` bytes.
+// What a file's index says of a segment, which is enough to find and place its dives. Its readings
+// are in a block of `size` bytes, which `dives --surface` may need too.
 pub data Segment { first: Stamp, last: Stamp, size: Size, checksum: u32, dives: List<Dive> }
   where first.power_on == last.power_on and first.tick <= last.tick
 
@@ -53,14 +54,6 @@ pub fn Segment.unpack(self, block: [u8]) -> List<Reading>? {
 
   if stamp != @last { return none }
   readings
-}
-
-// Those of its two ends that are shallow. Returns none if it has two dives or more, since only its
-// block can say whether a shallow reading or a silence parts them.
-pub fn Segment.shallow_ends(self) -> List<Stamp>? {
-  if @dives.size > 1 { return none }
-
-  [@first, @last].filter(end => not @dives.any(dive => dive.has(end)))
 }
 
 pub fn Segment.overlaps(self, first: Stamp, last: Stamp) -> Bool {

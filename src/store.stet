@@ -6,7 +6,7 @@
 //   receipts/N    how many of those two kinds there were after a change
 //
 // A reading that falls inside a segment is sealed with all of that segment's readings, in segments
-// that replace it. So those in use never overlap, and a search still needs only their index.
+// that replace it. So those in use never overlap, and their index is enough to find the dives.
 import bytes { Bytes }
 import io
 import ./counting { Counting }
@@ -18,6 +18,7 @@ import ./readings { Reading, check_ticks, merge, new_in }
 import ./receipts { Receipt }
 import ./sealed
 import ./segments { Segment }
+import ./shallows
 import ./stamps { Stamp }
 
 pub const logger_file = "logger"
@@ -235,19 +236,7 @@ pub fn Store.dive_at(self, stamp: Stamp, counting: Counting) -> Dive {
   @dives(counting).first_where(dive => dive.has(stamp)) else fail Refusal.no_dive(stamp)
 }
 
-// The stamps of some shallow readings, in the logger's order. If there's any between two dives, one
-// of these is between them too.
-pub fn Store.surfacings(self) -> List<Stamp> {
-  var stamps = List<Stamp>()
-  for _, in_file in @segments.group_by(stored => stored.file_number) {
-    file = sealed.open(@folder, in_file[0].file())
-    for stored in in_file {
-      stamps.append(stored.segment.shallow_ends() else dives.surfacings(stored.read_from(file)))
-    }
-  }
-
-  stamps.sorted_by(stamp => stamp.order())
-}
+pub fn Store.shallows(self) -> List<Stamp> { shallows.gather(@folder, @segments) }
 
 pub fn Store.readings_in(self, stored: Stored) -> List<Reading> {
   stored.read_from(sealed.open(@folder, stored.file()))

@@ -15,11 +15,11 @@ pub type Interval =
   | unknown           // The logger lost power in it, and a dive at one end isn't timed.
 
 // The interval before each dive that a search found. `dives` are all those that count, in the
-// logger's order, whatever their dates. `surfacings` are in that order too.
+// logger's order, whatever their dates. `shallows` are from shallows.stet, in that order too.
 pub fn intervals(
   found: [PlacedDive],
   dives: [Dive],
-  surfacings: [Stamp],
+  shallows: [Stamp],
   timeline: Timeline,
 ) -> List<Interval> {
   List.filled_by(found.size, index => {
@@ -32,7 +32,7 @@ pub fn intervals(
       PlacedDive.of(previous, timeline)
     }
 
-    between(placed, found[index], surfacings, timeline.rate)
+    between(placed, found[index], shallows, timeline.rate)
   })
 }
 
@@ -46,9 +46,9 @@ fn dive_before(dive: Dive, dives: [Dive]) -> Dive? {
   dives.get(dives.partition_point(other => other.first.is_before(dive.first)) - 1)
 }
 
-fn between(earlier: PlacedDive, later: PlacedDive, surfacings: [Stamp], rate: Rate) -> Interval {
+fn between(earlier: PlacedDive, later: PlacedDive, shallows: [Stamp], rate: Rate) -> Interval {
   ms = elapsed.between(earlier.last(), later.first(), rate) else return :unknown
-  has_surfaced = any_between(surfacings, earlier.dive.last, later.dive.first)
+  has_surfaced = any_between(shallows, earlier.dive.last, later.dive.first)
   if has_surfaced { :lasted(ms) } else { :at_most(ms) }
 }
 

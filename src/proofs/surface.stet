@@ -6,13 +6,13 @@ part of surface
 pub proof fn dates_never_alter_an_interval(
   period: search.Period,
   dives: [Dive],
-  surfacings: [Stamp],
+  shallows: [Stamp],
   timeline: Timeline,
 ) {
   require are_in_order(dives), every dive in dives { timeline.odometer.has_reached(dive.last) }
 
   claim if search.dives_in(period, dives, timeline) returns found {
-    if intervals(found, dives, surfacings, timeline) returns shown {
+    if intervals(found, dives, shallows, timeline) returns shown {
       shown.size == found.size and every row in 0..found.size {
         every i in 0..dives.size {
           if found[row].dive == dives[i] {
@@ -20,7 +20,7 @@ pub proof fn dates_never_alter_an_interval(
               == if i == 0 {
                 :first_dive
               } else {
-                measure(dives[i - 1], dives[i], surfacings, timeline)
+                measure(dives[i - 1], dives[i], shallows, timeline)
               }
           }
         }
@@ -29,26 +29,21 @@ pub proof fn dates_never_alter_an_interval(
   }
 }
 
-spec fn measure(earlier: Dive, later: Dive, surfacings: [Stamp], timeline: Timeline) -> Interval {
-  between(
-    PlacedDive.of(earlier, timeline),
-    PlacedDive.of(later, timeline),
-    surfacings,
-    timeline.rate,
-  )
+spec fn measure(earlier: Dive, later: Dive, shallows: [Stamp], timeline: Timeline) -> Interval {
+  between(PlacedDive.of(earlier, timeline), PlacedDive.of(later, timeline), shallows, timeline.rate)
 }
 
 pub proof fn no_interval_is_invented(
   earlier: Dive,
   later: Dive,
-  surfacings: [Stamp],
+  shallows: [Stamp],
   timeline: Timeline,
 ) {
   require timeline.odometer.has_reached(earlier.last), timeline.odometer.has_reached(later.last)
   require earlier.last.is_before(later.first)
 
   spec (from, to) = (earlier.last, later.first)
-  spec interval = measure(earlier, later, surfacings, timeline)
+  spec interval = measure(earlier, later, shallows, timeline)
 
   // It's the time between the two readings if both their power-ons have a fix. Otherwise it goes by
   // the ticks, and there's no figure at all if the logger lost power.
@@ -71,18 +66,18 @@ pub proof fn no_interval_is_invented(
 pub proof fn no_rest_is_invented(
   earlier: Dive,
   later: Dive,
-  surfacings: [Stamp],
+  shallows: [Stamp],
   timeline: Timeline,
 ) {
   require timeline.odometer.has_reached(earlier.last), timeline.odometer.has_reached(later.last)
   require earlier.last.is_before(later.first)
-  require every j in 0..surfacings.size {
-    every i in 0..j { not surfacings[j].is_before(surfacings[i]) }
+  require every j in 0..shallows.size {
+    every i in 0..j { not shallows[j].is_before(shallows[i]) }
   }
 
-  spec interval = measure(earlier, later, surfacings, timeline)
+  spec interval = measure(earlier, later, shallows, timeline)
   claim if figure(interval) is not none {
-    (interval is :lasted(_)) == any stamp in surfacings {
+    (interval is :lasted(_)) == any stamp in shallows {
       earlier.last.is_before(stamp) and stamp.is_before(later.first)
     }
   }
