@@ -1,4 +1,4 @@
-// The divelog command: its options, its messages and its exit codes.
+// The divelog command: its options, what each command runs, and its exit codes.
 import cli
 import io
 import system
@@ -13,7 +13,7 @@ import ./input
 import ./journal { Entry, Review }
 import ./odometer
 import ./rates { Rate, TicksPerSecond, Tolerance }
-import ./readings { ChangedDepth, Reading, WildTick, max_days }
+import ./readings { ChangedDepth, Reading, WildTick }
 import ./report { Outcome }
 import ./salvage { Fault, Salvage }
 import ./sealed
@@ -21,7 +21,6 @@ import ./search { Period }
 import ./stamps { Stamp }
 import ./store { Store }
 import ./surface
-import ./timeline { Timeline }
 
 // No file is ever changed, renamed or removed. The only write is a save under a name that's free.
 claim never uses files except [
@@ -197,26 +196,23 @@ fn print_fixes(dir: Path) {
 
 fn load_zone(name: ZoneName) -> Zone { tzdata.load(name) else panic("its type says that it loads") }
 
-// Each command that gives times gets them here. A fix that's set aside may be the right one.
-fn timeline_with_warning(log: Store) -> Timeline {
-  Review { timeline, verdicts } = log.review()
-  set_aside = verdicts.count(verdict => verdict is :set_aside(_))
-  if set_aside > 0 {
-    subject = set_aside.with_noun("fix is", "fixes are")
-    warn("{subject} set aside, so the times may be wrong. `fixes` tells why")
-  }
-
-  timeline
+// Each command that gives times calls this before it prints. A fix that's set aside may be the
+// right one.
+fn warn_of_set_aside(review: Review) {
+  if report.set_aside_warning(review.verdicts) is some(warning) { warn(warning) }
 }
 
 fn print_dives(dir: Path, wanted: Search, columns: Columns) {
   local = load_zone(wanted.zone)
   period = Period.of_days(wanted.on else wanted.from, wanted.on else wanted.to, local)
   log = Store.open(dir)
-  (dives, timeline) = (log.dives(wanted.counting()), timeline_with_warning(log))
-  found = search.dives_in(period, dives, timeline)
+  review = log.review()
+  warn_of_set_aside(review)
+
+  dives = log.dives(wanted.counting())
+  found = search.dives_in(period, dives, review.timeline)
   intervals = if columns.surface {
-    some(surface.intervals(found, dives, log.shallows(), timeline))
+    some(surface.intervals(found, dives, log.shallows(), review.timeline))
   } else {
     none
   }
@@ -228,18 +224,24 @@ fn print_days(dir: Path, wanted: Search) {
   local = load_zone(wanted.zone)
   asked = Days.of_dates(wanted.on else wanted.from, wanted.on else wanted.to)
   log = Store.open(dir)
-  found = Account.of(asked, log.dives(wanted.counting()), timeline_with_warning(log), local)
+  review = log.review()
+  warn_of_set_aside(review)
+
+  found = Account.of(asked, log.dives(wanted.counting()), review.timeline, local)
   io.with_stdout(print => print(report.days_table(found, local)))
 }
 
 fn print_clock(dir: Path, local: Zone) {
-  timeline = timeline_with_warning(Store.open(dir))
-  io.with_stdout(print => print(report.clock_table(timeline, local)))
+  review = Store.open(dir).review()
+  warn_of_set_aside(review)
+  io.with_stdout(print => print(report.clock_table(review.timeline, local)))
 }
 
 fn print_readings(dir: Path, in_dive: Stamp?, counting: Counting) {
   log = Store.open(dir)
-  timeline = timeline_with_warning(log)
+  review = log.review()
+  warn_of_set_aside(review)
+
   dive = if in_dive is some(stamp) { some(log.dive_at(stamp, counting)) } else { none }
   io.with_stdout(print => {
     print(report.readings_header)
@@ -250,7 +252,7 @@ fn print_readings(dir: Path, in_dive: Stamp?, counting: Counting) {
 
       for reading in log.readings_in(stored) {
         if dive is some(wanted) and not wanted.has(reading.stamp) { continue }
-        print(report.reading_row(reading, timeline.place(reading.stamp)))
+        print(report.reading_row(reading, review.timeline.place(reading.stamp)))
       }
     }
   })
@@ -278,28 +280,7 @@ fn verify(dir: Path) {
   for stored in log.replaced { _ = log.readings_in(stored) }
   var count = 0
   for stored in log.segments { count += log.readings_in(stored).size }
-  fixes = log.journal.filed.size
-  contents = "{count.with_noun("reading", "readings")} and {fixes.with_noun("fix", "fixes")}"
-  io.with_stdout(print => print("{contents} are intact\n"))
-}
-
-fn describe_refusal(refusal: store.Refusal) -> Text {
-  match refusal {
-    :not_a_store => "there's no store in that folder. Make one with init"
-    :already_made(rate) => "that store was already made, with --ticks-per-second {rate.ticks_per_second} --tolerance {rate.tolerance}"
-    :no_dive(stamp) => "there's no dive at {stamp}"
-  }
-}
-
-fn describe_fault(fault: Fault) -> Text {
-  match fault {
-    :damaged(damage) => "the store is damaged: {damage.file} {damage.problem.message}"
-    :unreadable(e) => "{e}"
-    :disputed(versions) => {
-      depths = versions.map(held => "{held.file()} has {held.reading.depth} m")
-      "the reading at {versions[0].reading.stamp} is left out, since {depths.join(" and ")}"
-    }
-  }
+  io.with_stdout(print => print(report.intact(count, log.journal.filed.size)))
 }
 
 fn warn(message: Str) { Log.line("divelog: {system.unquoted_line(message)}") }
@@ -313,23 +294,16 @@ fn main() -> u8 {
   options = cli.read<Options>("divelog", reject_repeats: true) catch e { return cli.report(e) }
   run(options.store.path(), options.command) catch failure {
     return match failure {
-      store.Refusal(refusal) => complain(exit_refused, describe_refusal(refusal))
-      input.BadLine(bad) => complain(exit_refused, "line {bad.number}: {bad.problem.message}")
-      ChangedDepth(changed) => complain(
-        exit_refused,
-        "the reading at {changed.stamp} is already sealed with another depth",
-      )
-      WildTick(wild) => complain(
-        exit_refused,
-        "the reading at {wild.stamp} is more than {max_days.with_commas()} days into its power-on",
-      )
-      journal.NoSuchFix(missing) => complain(exit_refused, "there's no fix {missing.number}")
-      odometer.TooManyTicks(_) =>
-        complain(exit_refused, "the power-ons add up to more than 10^15 ticks")
-      sealed.Damaged(damage) => complain(exit_files_failed, describe_fault(:damaged(damage)))
-      io.Error(e) => complain(exit_files_failed, "{e}")
+      store.Refusal(reason) => complain(exit_refused, report.refusal(reason))
+      input.BadLine(bad) => complain(exit_refused, report.bad_line(bad))
+      ChangedDepth(changed) => complain(exit_refused, report.changed_depth(changed))
+      WildTick(wild) => complain(exit_refused, report.wild_tick(wild))
+      journal.NoSuchFix(missing) => complain(exit_refused, report.no_such_fix(missing))
+      odometer.TooManyTicks(_) => complain(exit_refused, report.too_many_ticks)
+      sealed.Damaged(damage) => complain(exit_files_failed, report.fault(:damaged(damage)))
+      io.Error(e) => complain(exit_files_failed, report.fault(:unreadable(e)))
       FaultsFound(found) => {
-        for fault in found.faults { warn(describe_fault(fault)) }
+        for fault in found.faults { warn(report.fault(fault)) }
         exit_files_failed
       }
     }

@@ -1,14 +1,18 @@
-// The words and tables that the commands print.
+// The words and tables that the commands print. It takes a few phrases from the `Problem` tables of
+// input.stet and sealed.stet. The help and the rules of the command line are with main's options.
 import unicode
 import zone { Zone }
 import ./account { Account, Tally }
 import ./fixes { Conflict }
-import ./journal { Journal, Verdict }
+import ./input { BadLine }
+import ./journal { Journal, NoSuchFix, Verdict }
 import ./placement { Placement }
 import ./rates { Drift, Rate }
-import ./readings { Depth, Reading }
+import ./readings { ChangedDepth, Depth, Reading, WildTick, max_days }
+import ./salvage { Fault }
 import ./search { PlacedDive }
 import ./stamps { Stamp }
+import ./store { Refusal }
 import ./surface { Interval }
 import ./time_text
 import ./timeline { Timeline }
@@ -189,3 +193,50 @@ pub fn raw_row(reading: Reading) -> Text {
 }
 
 fn time_cell(ms: Int?) -> Text { ms.map(known => time_text.utc(known)) else "" }
+
+pub fn intact(readings: Int, fixes: Int) -> Text {
+  "{readings.with_noun("reading", "readings")} and {fixes.with_noun("fix", "fixes")} are intact\n"
+}
+
+// The rest are messages for standard error, and have no line ending.
+
+pub fn set_aside_warning(verdicts: [Verdict]) -> Text? {
+  count = verdicts.count(verdict => verdict is :set_aside(_))
+  if count == 0 { return none }
+
+  subject = count.with_noun("fix is", "fixes are")
+  "{subject} set aside, so the times may be wrong. `fixes` tells why"
+}
+
+pub fn refusal(reason: Refusal) -> Text {
+  match reason {
+    :not_a_store => "there's no store in that folder. Make one with init"
+    :already_made(rate) => "that store was already made, with --ticks-per-second {rate.ticks_per_second} --tolerance {rate.tolerance}"
+    :no_dive(stamp) => "there's no dive at {stamp}"
+  }
+}
+
+pub fn bad_line(bad: BadLine) -> Text { "line {bad.number}: {bad.problem.message}" }
+
+pub fn changed_depth(changed: ChangedDepth) -> Text {
+  "the reading at {changed.stamp} is already sealed with another depth"
+}
+
+pub fn wild_tick(wild: WildTick) -> Text {
+  "the reading at {wild.stamp} is more than {max_days.with_commas()} days into its power-on"
+}
+
+pub const too_many_ticks = "the power-ons add up to more than 10^15 ticks"
+
+pub fn no_such_fix(missing: NoSuchFix) -> Text { "there's no fix {missing.number}" }
+
+pub fn fault(found: Fault) -> Text {
+  match found {
+    :damaged(damage) => "the store is damaged: {damage.file} {damage.problem.message}"
+    :unreadable(e) => "{e}"
+    :disputed(versions) => {
+      depths = versions.map(held => "{held.file()} has {held.reading.depth} m")
+      "the reading at {versions[0].reading.stamp} is left out, since {depths.join(" and ")}"
+    }
+  }
+}
