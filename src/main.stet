@@ -20,7 +20,6 @@ import ./sealed
 import ./search { Period }
 import ./stamps { Stamp }
 import ./store { Store }
-import ./surface
 
 // No file is ever changed, renamed or removed. The only write is a save under a name that's free.
 claim never uses files except [
@@ -209,15 +208,15 @@ fn print_dives(dir: Path, wanted: Search, columns: Columns) {
   review = log.review()
   warn_of_set_aside(review)
 
-  dives = log.dives(wanted.counting())
-  found = search.dives_in(period, dives, review.timeline)
-  intervals = if columns.surface {
-    some(surface.intervals(found, dives, log.shallows(), review.timeline))
+  text = if columns.surface {
+    found = log.search_with_intervals(period, wanted.counting(), review.timeline)
+    report.surface_table(found, log.journal.rate, local)
   } else {
-    none
+    found = log.search(period, wanted.counting(), review.timeline)
+    report.dives_table(found, log.journal.rate, local)
   }
 
-  io.with_stdout(print => print(report.dives_table(found, intervals, log.journal.rate, local)))
+  io.with_stdout(print => print(text))
 }
 
 fn print_days(dir: Path, wanted: Search) {

@@ -13,7 +13,7 @@ import ./salvage { Fault }
 import ./search { PlacedDive }
 import ./stamps { Stamp }
 import ./store { Refusal }
-import ./surface { Interval }
+import ./surface { DiveWithInterval, Interval }
 import ./time_text
 import ./timeline { Timeline }
 
@@ -84,28 +84,36 @@ fn describe_conflict(conflict: Conflict, other: Str) -> Text {
   }
 }
 
-// If there are `intervals`, there's one for each dive, and they get a column.
-pub fn dives_table(dives: [PlacedDive], intervals: [Interval]?, rate: Rate, local: Zone) -> Text {
+pub fn dives_table(dives: [PlacedDive], rate: Rate, local: Zone) -> Text {
   var rows: List<List<Text>> = [["DIVE", "LENGTH", "DEPTH", "STATUS", "START"]]
-  var alignments: List<unicode.Align> = [:left, :right, :right]
-  if intervals is not none {
-    rows[0].insert(3, "SURFACE")
-    alignments.push(:right)
+  for placed in dives {
+    DiveCells { dive, length, depth, status, start } = DiveCells.of(placed, rate, local)
+    rows.push([dive, length, depth, status, start])
   }
 
-  for index, placed in dives {
-    var row = List<Text>()
-    row.reserve(rows[0].size)  // There can be millions of rows, so none has room to spare.
-    row.push("{placed.dive.first}")
-    row.push(time_text.length(placed.length(rate)))
-    row.push(depth_text(placed.dive.max_depth))
-    if intervals is some(column) { row.push(interval_cell(column[index])) }
-    row.push(placed.start.status())
-    row.push(time_text.placement(placed.start, local))
-    rows.push(row)
+  unicode.format_table(rows, [:left, :right, :right])
+}
+
+pub fn surface_table(dives: [DiveWithInterval], rate: Rate, local: Zone) -> Text {
+  var rows: List<List<Text>> = [["DIVE", "LENGTH", "DEPTH", "SURFACE", "STATUS", "START"]]
+  for DiveWithInterval { placed, interval } in dives {
+    DiveCells { dive, length, depth, status, start } = DiveCells.of(placed, rate, local)
+    rows.push([dive, length, depth, interval_cell(interval), status, start])
   }
 
-  unicode.format_table(rows, alignments)
+  unicode.format_table(rows, [:left, :right, :right, :right])
+}
+
+data DiveCells { dive: Text, length: Text, depth: Text, status: Text, start: Text }
+
+fn DiveCells.of(placed: PlacedDive, rate: Rate, local: Zone) -> DiveCells {
+  DiveCells {
+    dive: "{placed.dive.first}",
+    length: time_text.length(placed.length(rate)),
+    depth: depth_text(placed.dive.max_depth),
+    status: placed.start.status(),
+    start: time_text.placement(placed.start, local),
+  }
 }
 
 fn interval_cell(interval: Interval) -> Text {

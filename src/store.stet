@@ -17,9 +17,12 @@ import ./rates { Rate }
 import ./readings { Reading, check_ticks, merge, new_in }
 import ./receipts { Receipt }
 import ./sealed
+import ./search { Period, PlacedDive }
 import ./segments { Segment }
 import ./shallows
 import ./stamps { Stamp }
+import ./surface { DiveWithInterval }
+import ./timeline { Timeline }
 
 pub const logger_file = "logger"
 pub const segment_series = "segments"
@@ -236,7 +239,26 @@ pub fn Store.dive_at(self, stamp: Stamp, counting: Counting) -> Dive {
   @dives(counting).first_where(dive => dive.has(stamp)) else fail Refusal.no_dive(stamp)
 }
 
-pub fn Store.shallows(self) -> List<Stamp> { shallows.gather(@folder, @segments) }
+pub fn Store.search(
+  self,
+  period: Period,
+  counting: Counting,
+  timeline: Timeline,
+) -> List<PlacedDive> {
+  search.dives_in(period, @dives(counting), timeline)
+}
+
+// Unlike a plain search, this reads some of the blocks.
+pub fn Store.search_with_intervals(
+  self,
+  period: Period,
+  counting: Counting,
+  timeline: Timeline,
+) -> List<DiveWithInterval> {
+  all = @dives(counting)
+  found = search.dives_in(period, all, timeline)
+  surface.with_intervals(found, all, shallows.gather(@folder, @segments), timeline)
+}
 
 pub fn Store.readings_in(self, stored: Stored) -> List<Reading> {
   stored.read_from(sealed.open(@folder, stored.file()))

@@ -14,25 +14,29 @@ pub type Interval =
   | at_most(ms: Int)  // So is this, but no reading in it shows the diver at the surface.
   | unknown           // The logger lost power in it, and a dive at one end isn't timed.
 
-// The interval before each dive that a search found. `dives` are all those that count, in the
-// logger's order, whatever their dates. `shallows` are from shallows.stet, in that order too.
-pub fn intervals(
+pub data DiveWithInterval { placed: PlacedDive, interval: Interval }
+
+// Gives each dive that a search found the interval before it. `dives` are all those that count, in
+// the logger's order, whatever their dates. `shallows` are from shallows.stet, in that order too.
+pub fn with_intervals(
   found: [PlacedDive],
   dives: [Dive],
   shallows: [Stamp],
   timeline: Timeline,
-) -> List<Interval> {
+) -> List<DiveWithInterval> {
   List.filled_by(found.size, index => {
-    previous = dive_before(found[index].dive, dives) else return :first_dive
+    placed = found[index]
+    previous = dive_before(placed.dive, dives)
+      else return DiveWithInterval { placed, interval: :first_dive }
 
     // Placing a dive is the slow part, and the search has usually done it.
-    placed = if found.get(index - 1) is some(above) and above.dive == previous {
+    earlier = if found.get(index - 1) is some(above) and above.dive == previous {
       above
     } else {
       PlacedDive.of(previous, timeline)
     }
 
-    between(placed, found[index], shallows, timeline.rate)
+    DiveWithInterval { placed, interval: between(earlier, placed, shallows, timeline.rate) }
   })
 }
 

@@ -12,11 +12,11 @@ pub proof fn dates_never_alter_an_interval(
   require are_in_order(dives), every dive in dives { timeline.odometer.has_reached(dive.last) }
 
   claim if search.dives_in(period, dives, timeline) returns found {
-    if intervals(found, dives, shallows, timeline) returns shown {
+    if with_intervals(found, dives, shallows, timeline) returns shown {
       shown.size == found.size and every row in 0..found.size {
-        every i in 0..dives.size {
+        shown[row].placed == found[row] and every i in 0..dives.size {
           if found[row].dive == dives[i] {
-            shown[row]
+            shown[row].interval
               == if i == 0 {
                 :first_dive
               } else {
