@@ -1,17 +1,16 @@
 // Gets the readings out of a store, whatever is lost or damaged. Each file is read by itself, so a
 // segment that was replaced stands in for its replacement, and the other way round.
 import io
-import ./journal { Entry }
-import ./rates { Rate }
+import ./layout { Series, Stored }
 import ./readings { Reading }
 import ./receipts
 import ./sealed { Damaged }
-import ./store { Refusal, Store, Stored, fix_series, logger_file, segment_series }
+import ./store { Refusal, Store }
 
 // A reading, and the file of segments/ that holds it.
 pub data Held { reading: Reading, file_number: Size }
 
-pub fn Held.file(self) -> Text { sealed.name_in(segment_series, @file_number) }
+pub fn Held.file(self) -> Text { Series.segments.file(@file_number) }
 
 pub type Fault =
   | damaged(Damaged)
@@ -33,7 +32,7 @@ pub fn Salvage.open(dir: Path) -> Salvage {
   _ = attempt(edit faults, () => { _store = Store.open(dir) })
 
   _lock = folder.lock(shared: true)
-  _ = attempt(edit faults, () => sealed.read_head<Rate>(folder, logger_file))
+  _ = attempt(edit faults, () => layout.read_rate(folder))
   var segment_files: Size = 0, fix_files: Size = 0
   for number in attempt(edit faults, () => receipts.numbers(folder)) else [] {
     receipt = attempt(edit faults, () => receipts.read(folder, number)) else continue
@@ -41,13 +40,13 @@ pub fn Salvage.open(dir: Path) -> Salvage {
     fix_files = max(fix_files, receipt.fix_files)
   }
 
-  read_series(folder, fix_series, fix_files, edit faults, number => {
-    _ = sealed.read_head<Entry>(folder, sealed.name_in(fix_series, number))
+  read_series(folder, :fixes, fix_files, edit faults, number => {
+    _ = layout.read_entry(folder, number)
   })
 
   var segments = List<Stored>()
-  read_series(folder, segment_series, segment_files, edit faults, number => {
-    segments.append(store.segments_in(folder, number))
+  read_series(folder, :segments, segment_files, edit faults, number => {
+    segments.append(layout.read_index(folder, number).0)
   })
 
   segments.sort_by(stored => stored.segment.first.order())
@@ -57,12 +56,12 @@ pub fn Salvage.open(dir: Path) -> Salvage {
 // Tries each file that a series has or should have. A receipt shows that it had `counted` of them.
 fn read_series(
   folder: io.Folder,
-  series: Str,
+  series: Series,
   counted: Size,
   edit faults: Set<Fault>,
   read: fn(Size) fails Damaged | io.Error,
 ) {
-  listed = Set.of(attempt(edit faults, () => sealed.numbers_in(folder, series)) else [])
+  listed = Set.of(attempt(edit faults, () => sealed.numbers_in(folder, series.name)) else [])
 
   // A stray file can have any number, so only an intact one shows that there were others before it.
   var last = counted
@@ -82,8 +81,7 @@ fn read_series(
 pub fn Salvage.each_reading(edit self, handle: fn(Reading) fails io.Error) {
   var waiting = List<Held>()
   for index, stored in @segments {
-    readings =
-      attempt(edit @faults, () => stored.read_from(sealed.open(@folder, stored.file()))) else []
+    readings = attempt(edit @faults, () => stored.read(@folder)) else []
     waiting.append(readings.map(reading => Held { reading, file_number: stored.file_number }))
     waiting.sort_by(held => (held.reading.stamp.order(), held.reading.depth))
     waiting.dedup_by(held => held.reading)

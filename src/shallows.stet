@@ -8,11 +8,11 @@
 //   index has those ends, and the block isn't read.
 import io
 import ./dives
+import ./layout { Stored }
 import ./readings { Reading }
 import ./segments { Segment }
 import ./sealed
 import ./stamps { Stamp }
-import ./store { Stored }
 
 // The stamps come in the logger's order.
 pub fn gather(folder: io.Folder, segments: [Stored]) -> List<Stamp> {

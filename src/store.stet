@@ -1,45 +1,22 @@
-// A store is a folder of sealed files. A command that changes it adds one file, and then a receipt.
-//
-//   logger        the clock's rate
-//   segments/N    the segments that one command sealed
-//   fixes/N       one entry of the journal
-//   receipts/N    how many of those two kinds there were after a change
-//
-// A reading that falls inside a segment is sealed with all of that segment's readings, in segments
-// that replace it. So those in use never overlap, and their index is enough to find the dives.
-import bytes { Bytes }
+// Makes, opens, queries and changes a store. layout.stet says what its files are.
 import io
 import ./counting { Counting }
 import ./dives { Dive, Finder }
 import ./journal { Entry, Journal, Review }
+import ./layout { SegmentId, SegmentIndex, Series, Stored }
 import ./odometer { Odometer }
 import ./rates { Rate }
 import ./readings { Reading, check_ticks, merge, new_in }
 import ./receipts { Receipt }
 import ./sealed
 import ./search { Period, PlacedDive }
-import ./segments { Segment }
+import ./segments
 import ./shallows
 import ./stamps { Stamp }
 import ./surface { DiveWithInterval }
 import ./timeline { Timeline }
 
-pub const logger_file = "logger"
-pub const segment_series = "segments"
-pub const fix_series = "fixes"
-
 pub type Refusal = not_a_store | already_made(Rate) | no_dive(Stamp)
-
-// The head of a file in segments/. The segments' blocks follow it in the same order.
-data SegmentIndex { segments: List<Segment>, replaces: List<SegmentId> = [] }
-
-SegmentIndex is Bytes { is_saved = true }
-
-// With the checksum in it, a file from another store can't replace other readings than its own.
-data SegmentId { file_number: Size, first: Stamp, checksum: u32 }
-
-// A segment, and where its block is.
-pub data Stored { segment: Segment, file_number: Size, block_at: Size }
 
 pub type Store {
   folder: io.Folder,
@@ -55,40 +32,26 @@ pub type Store {
 pub fn create(dir: Path, rate: Rate) {
   folder = io.Folder.open_or_create(dir)
   _lock = folder.lock()
-  if has_store(folder) {
+  if layout.has_store(folder) {
     in_force = rate_in_force(folder)
     if in_force != rate { fail Refusal.already_made(in_force) }
     folder.sync()
   } else {
-    folder.make_folders(segment_series)
-    folder.make_folders(fix_series)
-    sealed.save(folder, logger_file, rate)
+    for series in Series.all { folder.make_folders(series.name) }
+    sealed.save(folder, layout.logger_file, rate)
   }
 
   Receipt { segment_files: 0, fix_files: 0 }.save_if_missing(folder)
 }
 
-// The logger file only has the first tolerance. Any entry of the journal may have set another.
 fn rate_in_force(folder: io.Folder) -> Rate {
-  var journal = Journal(sealed.read_head<Rate>(folder, logger_file).value)
+  var journal = Journal(layout.read_rate(folder))
   fix_files = replay(folder, edit journal, 0)
   if receipts.newest(folder) is some(receipt) {
-    check_none_lost(fix_series, fix_files, receipt.fix_files)
+    check_none_lost(:fixes, fix_files, receipt.fix_files)
   }
 
   journal.rate
-}
-
-// A store that has lost its logger file is damaged. Making it again could give it another rate.
-fn has_store(folder: io.Folder) -> Bool {
-  folder.exists(logger_file)
-    or has_files(folder, segment_series)
-    or has_files(folder, fix_series)
-    or receipts.newest(folder) is not none
-}
-
-fn has_files(folder: io.Folder, series: Str) -> Bool {
-  folder.exists(series) and sealed.last_number(folder, series) > 0
 }
 
 // Files never change, so a reader only needs the lock while it sees which there are.
@@ -106,7 +69,7 @@ pub fn Store.open_to_change(dir: Path) -> Store {
 
   // A run that was killed may have left a file whose name isn't durable yet. This run mustn't build
   // on that file, or report it as stored, until it is.
-  store.folder.sync_all(["", segment_series, fix_series])
+  store.folder.sync_all(["", Series.segments.name, Series.fixes.name])
   store
 }
 
@@ -119,36 +82,33 @@ pub fn Store.finish_change(take self) {
 }
 
 fn load(take folder: io.Folder, take lock: io.Lock?) -> Store {
-  if not has_store(folder) { fail Refusal.not_a_store }
+  if not layout.has_store(folder) { fail Refusal.not_a_store }
 
-  rate = sealed.read_head<Rate>(folder, logger_file).value
+  rate = layout.read_rate(folder)
   var store = Store { folder, lock, journal: Journal(rate) }
   store.load_segments()
   store.load_journal()
   if receipts.newest(store.folder) is some(receipt) {
-    check_none_lost(segment_series, store.segment_files, receipt.segment_files)
-    check_none_lost(fix_series, store.fix_files, receipt.fix_files)
+    check_none_lost(:segments, store.segment_files, receipt.segment_files)
+    check_none_lost(:fixes, store.fix_files, receipt.fix_files)
   }
 
   store
 }
 
-fn check_none_lost(series: Str, found: Size, counted: Size) {
-  if found < counted {
-    fail sealed.damaged(sealed.name_in(series, found + 1), :missing)
-  }
+fn check_none_lost(series: Series, found: Size, counted: Size) {
+  if found < counted { fail sealed.damaged(series.file(found + 1), :missing) }
 }
 
 pub fn Store.check_receipts(self) { receipts.check_all(@folder) }
 
 fn Store.load_segments(edit self) {
-  last_number = sealed.last_number(@folder, segment_series)
+  last_number = sealed.last_number(@folder, Series.segments.name)
   var replacing_files = Map<SegmentId, Text>()
   for file_number in @segment_files + 1..=last_number {
-    name = sealed.name_in(segment_series, file_number)
-    head = sealed.read_head<SegmentIndex>(@folder, name)
-    for id in head.value.replaces { replacing_files[id] = name }
-    @segments.append(segments_of(head, file_number))
+    (found, replaces) = layout.read_index(@folder, file_number)
+    for id in replaces { replacing_files[id] = Series.segments.file(file_number) }
+    @segments.append(found)
   }
 
   @segment_files = last_number
@@ -159,22 +119,6 @@ fn Store.load_segments(edit self) {
       fail sealed.damaged(@segments[index].file(), :conflict)
     }
   }
-}
-
-// All the segments of one file, even those that have been replaced.
-pub fn segments_in(folder: io.Folder, file_number: Size) -> List<Stored> {
-  name = sealed.name_in(segment_series, file_number)
-  segments_of(sealed.read_head<SegmentIndex>(folder, name), file_number)
-}
-
-fn segments_of(head: sealed.Head<SegmentIndex>, file_number: Size) -> List<Stored> {
-  var found = List<Stored>(), block_at = head.body_at
-  for segment in head.value.segments {
-    found.push(Stored { segment, file_number, block_at })
-    block_at += segment.size
-  }
-
-  found
 }
 
 // Takes the segments that have been replaced out of use. Each has to be in the store.
@@ -196,11 +140,12 @@ fn Store.load_journal(edit self) { @fix_files = replay(@folder, edit @journal, @
 
 // Applies the entries after the first `applied`, and returns how many there are in all.
 fn replay(folder: io.Folder, edit journal: Journal, applied: Size) -> Size {
-  last_number = sealed.last_number(folder, fix_series)
+  last_number = sealed.last_number(folder, Series.fixes.name)
   for file_number in applied + 1..=last_number {
-    name = sealed.name_in(fix_series, file_number)
-    entry = sealed.read_head<Entry>(folder, name).value
-    journal.apply(entry) catch _ { fail sealed.damaged(name, :conflict) }
+    entry = layout.read_entry(folder, file_number)
+    journal.apply(entry) catch _ {
+      fail sealed.damaged(Series.fixes.file(file_number), :conflict)
+    }
   }
 
   last_number
@@ -215,14 +160,8 @@ pub fn Store.record(edit self, entry: Entry) {
   require @lock is not none
 
   part = @journal.new_part(entry) else return
-  sealed.save(@folder, sealed.name_in(fix_series, @fix_files + 1), part)
+  sealed.save(@folder, Series.fixes.file(@fix_files + 1), part)
   @load_journal()
-}
-
-pub fn Stored.file(self) -> Text { sealed.name_in(segment_series, @file_number) }
-
-fn Stored.id(self) -> SegmentId {
-  SegmentId { file_number: @file_number, first: @segment.first, checksum: @segment.checksum }
 }
 
 // This needs only the segments' index, and reads no readings.
@@ -238,6 +177,8 @@ pub fn Store.dives(self, counting: Counting) -> List<Dive> {
 pub fn Store.dive_at(self, stamp: Stamp, counting: Counting) -> Dive {
   @dives(counting).first_where(dive => dive.has(stamp)) else fail Refusal.no_dive(stamp)
 }
+
+pub fn Store.readings_in(self, stored: Stored) -> List<Reading> { stored.read(@folder) }
 
 pub fn Store.search(
   self,
@@ -258,15 +199,6 @@ pub fn Store.search_with_intervals(
   all = @dives(counting)
   found = search.dives_in(period, all, timeline)
   surface.with_intervals(found, all, shallows.gather(@folder, @segments), timeline)
-}
-
-pub fn Store.readings_in(self, stored: Stored) -> List<Reading> {
-  stored.read_from(sealed.open(@folder, stored.file()))
-}
-
-pub fn Stored.read_from(self, file: io.File) -> List<Reading> {
-  block = file.read_exact(@block_at, @segment.size) else fail sealed.damaged(@file(), :wrong_size)
-  @segment.unpack(block) else fail sealed.damaged(@file(), :checksum)
 }
 
 // Seals the readings that the store doesn't have yet, and returns how many those were. A logger's
@@ -298,7 +230,7 @@ pub fn Store.seal(edit self, readings: [Reading]) -> Int {
   ends = @segments.map(stored => stored.segment.last) + index.segments.map(segment => segment.last)
   _ = Odometer(ends.sorted_by(stamp => stamp.order()))
 
-  sealed.save(@folder, sealed.name_in(segment_series, @segment_files + 1), index, body)
+  sealed.save(@folder, Series.segments.file(@segment_files + 1), index, body)
   @load_segments()
   added
 }
