@@ -12,7 +12,7 @@ import io
 import ./journal { Entry }
 import ./rates { Rate }
 import ./readings { Reading }
-import ./receipts
+import ./receipts { Receipt }
 import ./sealed
 import ./segments { Segment }
 import ./stamps { Stamp }
@@ -23,6 +23,13 @@ pub const logger_file = "logger"
 pub type Series = segments | fixes
 
 pub fn Series.file(self, number: Int) -> Text { sealed.name_in(@name, number) }
+
+pub fn Series.count_in(self, receipt: Receipt) -> Size {
+  match self {
+    :segments => receipt.segment_files
+    :fixes => receipt.fix_files
+  }
+}
 
 // A store that has lost its logger file is damaged. Making it again could give it another rate.
 pub fn has_store(folder: io.Folder) -> Bool {

@@ -153,7 +153,7 @@ fn change_store<E>(dir: Path, change: fn(edit Store) -> Outcome fails E) {
   var log = Store.open_to_change(dir)
   before = log.review().verdicts
   outcome = change(edit log)
-  text = report.change(outcome, log.journal, before, log.review().verdicts)
+  text = report.change(outcome, log.contents.journal, before, log.review().verdicts)
   log.finish_change()  // This unlocks it, so a slow reader of the output holds up no other command.
   io.with_stdout(print => print(text))
 }
@@ -167,9 +167,9 @@ fn seal(dir: Path, readings: [Reading]) {
 
 fn add_fixes(dir: Path, fixes: [Fix]) {
   change_store(dir, (edit log) => {
-    had = log.journal.filed.size
+    had = log.contents.journal.filed.size
     log.record(:add(copy fixes))
-    added = log.journal.filed.size - had
+    added = log.contents.journal.filed.size - had
     :added_fixes(added, fixes.size - added)
   })
 }
@@ -177,7 +177,7 @@ fn add_fixes(dir: Path, fixes: [Fix]) {
 fn add_fix(dir: Path, fix: Fix) {
   change_store(dir, (edit log) => {
     log.record(:add([fix]))
-    :fix(log.journal.number_of(fix) else panic("it has just been filed"))
+    :fix(log.contents.journal.number_of(fix) else panic("it has just been filed"))
   })
 }
 
@@ -190,7 +190,7 @@ fn record(dir: Path, entry: Entry, outcome: Outcome) {
 
 fn print_fixes(dir: Path) {
   log = Store.open(dir)
-  io.with_stdout(print => print(report.fixes_table(log.journal, log.review().verdicts)))
+  io.with_stdout(print => print(report.fixes_table(log.contents.journal, log.review().verdicts)))
 }
 
 fn load_zone(name: ZoneName) -> Zone { tzdata.load(name) else panic("its type says that it loads") }
@@ -210,10 +210,10 @@ fn print_dives(dir: Path, wanted: Search, columns: Columns) {
 
   text = if columns.surface {
     found = log.search_with_intervals(period, wanted.counting(), review.timeline)
-    report.surface_table(found, log.journal.rate, local)
+    report.surface_table(found, log.contents.journal.rate, local)
   } else {
     found = log.search(period, wanted.counting(), review.timeline)
-    report.dives_table(found, log.journal.rate, local)
+    report.dives_table(found, log.contents.journal.rate, local)
   }
 
   io.with_stdout(print => print(text))
@@ -244,7 +244,7 @@ fn print_readings(dir: Path, in_dive: Stamp?, counting: Counting) {
   dive = if in_dive is some(stamp) { some(log.dive_at(stamp, counting)) } else { none }
   io.with_stdout(print => {
     print(report.readings_header)
-    for stored in log.segments {
+    for stored in log.contents.segments {
       if dive is some(wanted) and not stored.segment.overlaps(wanted.first, wanted.last) {
         continue
       }
@@ -272,14 +272,10 @@ fn print_raw_readings(dir: Path) {
   if not remains.faults.is_empty() { fail FaultsFound { faults: remains.faults.keys() } }
 }
 
-// Opening the store checks everything but the older receipts and the segments' blocks.
 fn verify(dir: Path) {
   log = Store.open(dir)
-  log.check_receipts()
-  for stored in log.replaced { _ = log.readings_in(stored) }
-  var count = 0
-  for stored in log.segments { count += log.readings_in(stored).size }
-  io.with_stdout(print => print(report.intact(count, log.journal.filed.size)))
+  text = report.intact(log.verify(), log.contents.journal.filed.size)
+  io.with_stdout(print => print(text))
 }
 
 fn warn(message: Str) { Log.line("divelog: {system.unquoted_line(message)}") }

@@ -1,11 +1,12 @@
 // Gets the readings out of a store, whatever is lost or damaged. Each file is read by itself, so a
 // segment that was replaced stands in for its replacement, and the other way round.
 import io
+import ./contents
 import ./layout { Series, Stored }
 import ./readings { Reading }
 import ./receipts
 import ./sealed { Damaged }
-import ./store { Refusal, Store }
+import ./store { Refusal }
 
 // A reading, and the file of segments/ that holds it.
 pub data Held { reading: Reading, file_number: Size }
@@ -26,12 +27,14 @@ pub type Salvage {
 // It only fails if there's no store to look in.
 pub fn Salvage.open(dir: Path) -> Salvage {
   folder = io.Folder.open_to_read(dir)
-  var faults = Set<Fault>()
-
-  // This stops at the first fault, but it's what finds files that don't fit together.
-  _ = attempt(edit faults, () => { _store = Store.open(dir) })
-
   _lock = folder.lock(shared: true)
+  var faults = Set<Fault>()
+  if attempt(edit faults, () => layout.has_store(folder)) == false { fail Refusal.not_a_store }
+
+  // The fault that stops the other commands is told first. It may be a conflict, which no file
+  // shows by itself.
+  _ = attempt(edit faults, () => contents.check_heads(folder))
+
   _ = attempt(edit faults, () => layout.read_rate(folder))
   var segment_files: Size = 0, fix_files: Size = 0
   for number in attempt(edit faults, () => receipts.numbers(folder)) else [] {
@@ -40,12 +43,12 @@ pub fn Salvage.open(dir: Path) -> Salvage {
     fix_files = max(fix_files, receipt.fix_files)
   }
 
-  read_series(folder, :fixes, fix_files, edit faults, number => {
+  try_series(folder, :fixes, fix_files, edit faults, number => {
     _ = layout.read_entry(folder, number)
   })
 
   var segments = List<Stored>()
-  read_series(folder, :segments, segment_files, edit faults, number => {
+  try_series(folder, :segments, segment_files, edit faults, number => {
     segments.append(layout.read_index(folder, number).0)
   })
 
@@ -54,7 +57,7 @@ pub fn Salvage.open(dir: Path) -> Salvage {
 }
 
 // Tries each file that a series has or should have. A receipt shows that it had `counted` of them.
-fn read_series(
+fn try_series(
   folder: io.Folder,
   series: Series,
   counted: Size,
@@ -104,12 +107,11 @@ pub fn Salvage.each_reading(edit self, handle: fn(Reading) fails io.Error) {
 }
 
 // Notes a failure to read, and goes on.
-fn attempt<T>(edit faults: Set<Fault>, read: fn() -> T fails Damaged | io.Error | Refusal) -> T? {
+fn attempt<T>(edit faults: Set<Fault>, read: fn() -> T fails Damaged | io.Error) -> T? {
   some(read()) catch failure {
     _ = faults.add(match failure {
       Damaged(damage) => :damaged(damage)
       io.Error(e) => :unreadable(e)
-      Refusal(refusal) => fail refusal
     })
 
     none
