@@ -244,16 +244,9 @@ fn print_readings(dir: Path, in_dive: Stamp?, counting: Counting) {
   dive = if in_dive is some(stamp) { some(log.dive_at(stamp, counting)) } else { none }
   io.with_stdout(print => {
     print(report.readings_header)
-    for stored in log.contents.segments {
-      if dive is some(wanted) and not stored.segment.overlaps(wanted.first, wanted.last) {
-        continue
-      }
-
-      for reading in log.readings_in(stored) {
-        if dive is some(wanted) and not wanted.has(reading.stamp) { continue }
-        print(report.reading_row(reading, review.timeline.place(reading.stamp)))
-      }
-    }
+    log.each_reading(dive, reading => {
+      print(report.reading_row(reading, review.timeline.place(reading.stamp)))
+    })
   })
 }
 

@@ -1,22 +1,18 @@
-// Makes, opens, queries and changes a store. layout.stet says what its files are.
+// Makes a store, opens it under its lock, and adds files to it. layout.stet says what those are,
+// and contents.stet loads them.
+part store/queries, store/sealing
+
 import bytes { Anywhere, Bytes }
 import io
 import ./contents { Contents }
-import ./counting { Counting }
-import ./dives { Dive, Finder }
 import ./journal { Entry, Review }
 import ./layout { SegmentIndex, Series, Stored }
 import ./odometer { Odometer }
-import ./rates { Rate }
+import ./rates { Rate, TicksPerSecond }
 import ./readings { Reading, check_ticks, merge, new_in }
 import ./receipts { Receipt }
 import ./sealed
-import ./search { Period, PlacedDive }
-import ./segments
-import ./shallows
 import ./stamps { Stamp }
-import ./surface { DiveWithInterval }
-import ./timeline { Timeline }
 
 pub type Refusal = not_a_store | already_made(Rate) | no_dive(Stamp)
 
@@ -75,12 +71,7 @@ fn load(take folder: io.Folder, take lock: io.Lock?) -> Store {
   Store { contents: Contents.read(folder), folder, lock }
 }
 
-// Checks every byte, and returns how many readings there are.
-pub fn Store.verify(self) -> Int { @contents.verify(@folder) }
-
-pub fn Store.review(self) -> Review {
-  @contents.journal.review(Odometer(@contents.segments.map(stored => stored.segment.last)))
-}
+fn Store.ticks_per_second(self) -> TicksPerSecond { @contents.journal.rate.ticks_per_second }
 
 // Adds whatever is new in an entry to the journal.
 pub fn Store.record(edit self, entry: Entry) {
@@ -94,94 +85,4 @@ pub fn Store.record(edit self, entry: Entry) {
 fn Store.add_file<T: Bytes<Anywhere>>(edit self, series: Series, head: T, body: [u8] = []) {
   sealed.save(@folder, series.file(series.count_in(@contents.files) + 1), head, body)
   @contents.catch_up(@folder, series)
-}
-
-// This needs only the segments' index, and reads no readings.
-pub fn Store.dives(self, counting: Counting) -> List<Dive> {
-  var finder = Finder(@contents.journal.rate.ticks_per_second)
-  for Stored { segment, .. } in @contents.segments {
-    finder.add_segment(segment.first, segment.last, segment.dives)
-  }
-
-  counting.apply(finder.dives, @contents.journal.rate.ticks_per_second)
-}
-
-pub fn Store.dive_at(self, stamp: Stamp, counting: Counting) -> Dive {
-  @dives(counting).first_where(dive => dive.has(stamp)) else fail Refusal.no_dive(stamp)
-}
-
-pub fn Store.readings_in(self, stored: Stored) -> List<Reading> { stored.read(@folder) }
-
-pub fn Store.search(
-  self,
-  period: Period,
-  counting: Counting,
-  timeline: Timeline,
-) -> List<PlacedDive> {
-  search.dives_in(period, @dives(counting), timeline)
-}
-
-// Unlike a plain search, this reads some of the blocks.
-pub fn Store.search_with_intervals(
-  self,
-  period: Period,
-  counting: Counting,
-  timeline: Timeline,
-) -> List<DiveWithInterval> {
-  all = @dives(counting)
-  found = search.dives_in(period, all, timeline)
-  surface.with_intervals(found, all, shallows.gather(@folder, @contents.segments), timeline)
-}
-
-// Seals the readings that the store doesn't have yet, and returns how many those were. A logger's
-// downloads often overlap, so the rest are only compared. The readings have to be in order.
-pub fn Store.seal(edit self, readings: [Reading]) -> Int {
-  require @lock is not none
-
-  var index = SegmentIndex { segments: [] }, body = List<u8>(), added = 0
-  for run in readings.chunks_by(reading => (reading.stamp.power_on, @slot_of(reading.stamp))) {
-    if @slot_of(run[0].stamp) is :inside(position) {
-      saved = @readings_in(@contents.segments[position])
-      unsealed = new_in(run, saved)
-      if unsealed.is_empty() { continue }
-
-      check_ticks(unsealed, @contents.journal.rate.ticks_per_second)
-      index.replaces.push(@contents.segments[position].id())
-      @pack(merge(saved, unsealed), edit index, edit body)
-      added += unsealed.size
-    } else {
-      check_ticks(run, @contents.journal.rate.ticks_per_second)
-      @pack(run, edit index, edit body)
-      added += run.size
-    }
-  }
-
-  if added == 0 { return 0 }
-
-  // This fails if the store would have too many ticks to be read again.
-  ends = @contents.segments.map(stored => stored.segment.last)
-    + index.segments.map(segment => segment.last)
-  _ = Odometer(ends.sorted_by(stamp => stamp.order()))
-
-  @add_file(:segments, index, body)
-  added
-}
-
-// Adds readings from one power-on to the index and the body of a new file.
-fn Store.pack(self, readings: [Reading], edit index: SegmentIndex, edit body: List<u8>) {
-  for part in readings.chunks(segments.max_readings) {
-    (segment, block) = segments.pack(part, @contents.journal.rate.ticks_per_second)
-    index.segments.push(segment)
-    body.append(block)
-  }
-}
-
-// Where a stamp falls among the segments, by their positions.
-type Slot = before(Size) | inside(Size)
-
-fn Store.slot_of(self, stamp: Stamp) -> Slot {
-  position = @contents.segments.partition_point(stored => stored.segment.last.is_before(stamp))
-  is_inside =
-    @contents.segments.get(position) is some(stored) and stored.segment.overlaps(stamp, stamp)
-  if is_inside { :inside(position) } else { :before(position) }
 }
