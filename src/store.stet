@@ -2,7 +2,6 @@
 // and contents.stet loads them.
 part store/queries, store/sealing
 
-import bytes { Anywhere, Bytes }
 import io
 import ./contents { Contents }
 import ./journal { Entry, Review }
@@ -78,11 +77,10 @@ pub fn Store.record(edit self, entry: Entry) {
   require @lock is not none
 
   part = @contents.journal.new_part(entry) else return
-  @add_file(:fixes, part)
+  sealed.save(@folder, @next_file(:fixes), part)
+  @contents.catch_up(@folder, :fixes)
 }
 
-// Saves the next file of a series, and reads it back as any later command would.
-fn Store.add_file<T: Bytes<Anywhere>>(edit self, series: Series, head: T, body: [u8] = []) {
-  sealed.save(@folder, series.file(series.count_in(@contents.files) + 1), head, body)
-  @contents.catch_up(@folder, series)
+fn Store.next_file(self, series: Series) -> Text {
+  series.file(series.count_in(@contents.files) + 1)
 }

@@ -33,7 +33,8 @@ pub fn Store.seal(edit self, readings: [Reading]) -> Int {
     + index.segments.map(segment => segment.last)
   _ = Odometer(ends.sorted_by(stamp => stamp.order()))
 
-  @add_file(:segments, index, body)
+  sealed.save(@folder, @next_file(:segments), index, body)
+  @contents.catch_up(@folder, :segments)
   added
 }
 
